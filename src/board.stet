@@ -1,0 +1,68 @@
+// The board. Its squares are numbered in reading order, so the months come first.
+//
+//     Jan Feb Mar Apr May Jun
+//     Jul Aug Sep Oct Nov Dec
+//       1   2   3   4   5   6   7
+//       8   9  10  11  12  13  14
+//      15  16  17  18  19  20  21
+//      22  23  24  25  26  27  28
+//      29  30  31
+import ./calendar { Date, Day, Month }
+
+pub const square_count = 43
+
+const month_rows = 2
+const months_per_row = 6
+const days_per_row = 7
+const first_day_square = month_rows * months_per_row
+
+pub type Square = Int where 0 <= it < square_count
+
+// A set of squares, with one bit for each.
+pub type Squares = u64
+
+pub const all_squares: Squares = (1 << square_count) - 1
+
+// A place on a grid, counted from the top left.
+pub data Cell { row: Int, column: Int }
+
+Cell is Ordered
+
+pub fn month_square(month: Month) -> Square { month - 1 }
+pub fn day_square(day: Day) -> Square { first_day_square + day - 1 }
+
+pub fn only(square: Square) -> Squares { u64(1) << square }
+
+// Returns the two squares that have to show on this date.
+pub fn exposed_on(date: Date) -> Squares {
+  only(month_square(date.month)) | only(day_square(date.day))
+}
+
+pub fn cell_of(square: Square) -> Cell {
+  if square < first_day_square {
+    return Cell { row: square / months_per_row, column: square % months_per_row }
+  }
+
+  days_before = square - first_day_square
+  Cell { row: month_rows + days_before / days_per_row, column: days_before % days_per_row }
+}
+
+// Returns none if the cell is off the board.
+pub fn square_at(cell: Cell) -> Square? {
+  if 0 <= cell.row < month_rows and 0 <= cell.column < months_per_row {
+    cell.row * months_per_row + cell.column
+  } else if cell.row >= month_rows and 0 <= cell.column < days_per_row {
+    Square.of(first_day_square + (cell.row - month_rows) * days_per_row + cell.column)
+  } else {
+    none
+  }
+}
+
+// Returns what's written on the square.
+pub fn label(square: Square) -> Text {
+  if square < first_day_square {
+    calendar.month_name(square + 1).first_bytes(3)
+  } else {
+    "{square - first_day_square + 1}"
+  }
+}

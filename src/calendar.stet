@@ -1,0 +1,43 @@
+// The dates that the puzzle has to show. A puzzle has no year, so February has 29 days.
+
+pub type Month = Int where 1 <= it <= 12
+pub type Day = Int where 1 <= it <= 31
+
+pub data Date { month: Month, day: Day } where day <= days_in(month)
+
+Date is Shown {
+  fn text(self) -> Text { "{month_name(@month)} {@day}" }
+}
+
+// Every date, from January 1 to December 31.
+pub const dates: List<Date> = list_dates()
+
+pub table days_in(month: Month) -> Day {
+  2                 => 29
+  4 or 6 or 9 or 11 => 30
+  else              => 31
+}
+
+pub table month_name(month: Month) -> Str {
+  1  => "January"
+  2  => "February"
+  3  => "March"
+  4  => "April"
+  5  => "May"
+  6  => "June"
+  7  => "July"
+  8  => "August"
+  9  => "September"
+  10 => "October"
+  11 => "November"
+  12 => "December"
+}
+
+fn list_dates() -> List<Date> {
+  var all = List<Date>()
+  for month in 1..=12 {
+    for day in 1..=days_in(month) { all.push(Date { month, day }) }
+  }
+
+  all
+}

@@ -13,3 +13,15 @@ pub fn drawn(drawing: Str) -> Shape {
 
   Shape.of(cells)
 }
+
+// The pieces of the well-known A-Puzzle-A-Day, which has this board.
+pub fn classic_pieces() -> List<Shape> {
+  drawings = "###/### #.#/### ###/##. ####/#... ####/.#.. ###./..## ###/#../#.. ##./.#./.##"
+  drawings.words().map(drawing => drawn(drawing))
+}
+
+// These are so large that they expose only a few dates, and a search of them is quick.
+pub fn large_pieces() -> List<Shape> {
+  drawings = "###/### ####/###. ###/###/#.. #####/##... ###/###/.#. ####/##../#..."
+  drawings.words().map(drawing => drawn(drawing))
+}

@@ -1,0 +1,71 @@
+// The plain single-threaded search that the totals have to match. It's written from the rules of
+// the puzzle, and uses only the cells of each piece: no links, markers, prefixes or threads, and
+// its own board and its own way to turn a piece.
+import ./shape { Shape }
+
+// The board, with m for a month and d for a day. Here a cell is bit 7 * row + column.
+const drawing = "mmmmmm mmmmmm ddddddddddddddddddddddddddddddd    "
+
+// Returns, for each month and day, how many ways the pieces can cover everything else.
+pub fn solution_counts(pieces: [Shape], dates: [(Int, Int)]) -> List<Int> {
+  var squares: u64 = 0, months = List<Int>(), days = List<Int>()
+  for cell, symbol in drawing.bytes {
+    if symbol != ' ' { squares |= u64(1) << cell }
+    if symbol == 'm' { months.push(cell) }
+    if symbol == 'd' { days.push(cell) }
+  }
+
+  var moves = List.filled(drawing.size, List<Move>())
+  for piece, outline in pieces {
+    for cells in ways_to_lie(outline) {
+      moves[cells.trailing_zeros()].push(Move { piece: u64(1) << piece, cells })
+    }
+  }
+
+  dates.map(((month, day)) => {
+    bare = squares ^ (u64(1) << months[month - 1]) ^ (u64(1) << days[day - 1])
+    count_from(moves, bare, (u64(1) << pieces.size) - 1)
+  })
+}
+
+type Move { piece: u64, cells: u64 }
+
+// Tries every move that covers the first bare cell. `moves` lists them by their first cell.
+fn count_from(moves: [List<Move>], bare: u64, unused: u64) -> Int {
+  if bare == 0 { return Int(unused == 0) }
+  var total = 0
+  for move in moves[bare.trailing_zeros()] {
+    if move.cells & bare == move.cells and move.piece & unused != 0 {
+      total += count_from(moves, bare ^ move.cells, unused ^ move.piece)
+    }
+  }
+
+  total
+}
+
+// Returns every way to lay the piece inside a grid of 7 by 7.
+fn ways_to_lie(piece: Shape) -> Set<u64> {
+  var ways = Set<u64>()
+  for symmetry in 0..8 {
+    turned = piece.cells.map(cell => {
+      y = if symmetry & 1 == 0 { cell.row } else { -cell.row }
+      x = if symmetry & 2 == 0 { cell.column } else { -cell.column }
+      if symmetry & 4 == 0 { (y, x) } else { (x, y) }
+    })
+
+    for down in 0..7 {
+      for across in 0..7 {
+        var cells: u64 = 0
+        for (y, x) in turned {
+          if 0 <= y + down < 7 and 0 <= x + across < 7 {
+            cells |= u64(1) << (7 * (y + down) + x + across)
+          }
+        }
+
+        if cells.count_ones() == turned.size { ways.add(cells) }
+      }
+    }
+  }
+
+  ways
+}

@@ -1,0 +1,74 @@
+// A set of pieces on the board, as an exact cover problem.
+//
+// There's a column for each square and one for each piece. Two more stand for *markers*, which are
+// imaginary pieces of one square. One can lie only on a month, and the other only on a day, so the
+// squares that they take are the date that shows. That lets one search find the solutions of every
+// date, in half the time that a search for each date takes.
+import ./board { Squares }
+import ./calendar { Date }
+import ./links { Columns, Links, Row }
+import ./shape { Shape }
+
+const month_marker: Columns = 1 << board.square_count
+const day_marker: Columns = month_marker << 1
+const first_piece_column = board.square_count + 2
+
+pub type Puzzle { pub readonly pieces: List<Shape>, pub readonly links: Links }
+
+// The squares that each piece covers, in the order of the pieces.
+pub type Layout = List<Squares>
+
+pub fn Puzzle.new(take pieces: List<Shape>) -> Puzzle {
+  var rows = List<Row>()
+  for month in 1..=12 {
+    rows.push(month_marker | board.only(board.month_square(month)))
+  }
+
+  for day in 1..=31 { rows.push(day_marker | board.only(board.day_square(day))) }
+  for index, piece in pieces {
+    for squares in piece.placements() { rows.push(piece_column(index) | squares) }
+  }
+
+  Puzzle { links: Links.new(first_piece_column + pieces.size, rows), pieces }
+}
+
+// Returns a way to expose the date, or none if there isn't one. It's the same one on every run.
+pub fn Puzzle.solve(self, date: Date) -> Layout? {
+  claim if result is some(layout) { is_solution(@pieces, date, layout) }
+
+  markers = [
+    month_marker | board.only(board.month_square(date.month)),
+    day_marker | board.only(board.day_square(date.day)),
+  ]
+  var own_links = copy @links, rows = [Row(0); links.max_columns], is_found = false
+  own_links.each_solution(markers, solution => {
+    rows[..solution.size].copy_from(solution)
+    is_found = true
+    :stop
+  })
+
+  if not is_found { return none }
+  layout = List.filled_by(@pieces.size, index => squares_of(rows, piece_column(index)))
+  if not is_solution(@pieces, date, layout) { panic("the search found a wrong solution") }
+  layout
+}
+
+// The rules of the puzzle. They're checked without the links.
+pub fn is_solution(pieces: [Shape], date: Date, layout: [Squares]) -> Bool {
+  if layout.size != pieces.size { return false }
+  var taken = board.exposed_on(date)
+  for index, squares in layout {
+    if squares & taken != 0 or not pieces[index].placements().has(squares) { return false }
+    taken |= squares
+  }
+
+  taken == board.all_squares
+}
+
+fn piece_column(index: Int) -> Columns { u64(1) << (first_piece_column + index) }
+
+// Returns the squares that a piece or a marker covers in a solution.
+fn squares_of(solution: [Row], owner: Columns) -> Squares {
+  row = solution.first_where(row => row & owner != 0) else panic("a solution covers every column")
+  row & board.all_squares
+}

@@ -1,0 +1,32 @@
+import ./plain
+import ./samples
+
+test "the plain search agrees with the published counts for the classic puzzle" {
+  expect plain.solution_counts(samples.classic_pieces(), [(10, 6), (1, 25)]) == [7, 216]
+}
+
+test "a date is solved just if the plain search can solve it" {
+  puzzle = Puzzle.new(samples.large_pieces())
+  counts = plain.solution_counts(puzzle.pieces, calendar.dates.map(date => (date.month, date.day)))
+  expect counts.has(0) and counts.has(1)
+  for index, date in calendar.dates {
+    expect (puzzle.solve(date) is not none) == (counts[index] > 0)
+  }
+}
+
+test "the check accepts a solution, and refuses each way of cheating" {
+  puzzle = Puzzle.new(samples.classic_pieces())
+  pieces = puzzle.pieces
+  date = Date { month: 10, day: 6 }
+  layout = puzzle.solve(date) else panic("the classic puzzle exposes every date")
+  expect is_solution(pieces, date, layout)
+
+  expect not is_solution(pieces, Date { month: 10, day: 7 }, layout)
+  expect not is_solution(pieces, date, layout[1..])  // A piece is left over.
+  expect not is_solution(pieces[1..], date, layout[1..])  // Some squares are bare.
+  expect not is_solution(pieces + [pieces[0]], date, layout + [layout[0]])  // Two pieces overlap.
+
+  var swapped = copy layout
+  swapped.swap(1, 2)
+  expect not is_solution(pieces, date, swapped)  // The squares aren't the pieces' shapes.
+}

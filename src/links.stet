@@ -26,6 +26,9 @@ pub type Columns = u64
 // A row is given as the columns that it covers.
 pub type Row = Columns
 
+// The rows that were chosen on the way down to some point of the search.
+pub type Prefix = List<Row>
+
 // What a search is to do after it has reported something.
 pub type Next = go_on | stop
 
@@ -75,12 +78,31 @@ pub fn Links.each_solution(edit self, prefix: [Row], visit: fn([Row]) -> Next) {
   claim never allocates
 
   for row in prefix { @choose(row, row) }
-  _ = @explore(visit)
+  _ = @explore(max_columns, visit)
   for row in reverse prefix { @unchoose(row) }
 }
 
-fn Links.explore(edit self, visit: fn([Row]) -> Next) -> Next {
-  if @open == 0 { return visit(@chosen[..@depth]) }
+// Cuts the search at the first depth that gives as many prefixes as are wanted, or at the bottom if
+// none does. Each solution lies below exactly one of them.
+pub fn Links.prefixes(self, wanted: Int) -> List<Prefix> {
+  var own = copy self, found = List<Prefix>()
+  for depth in 0..=max_columns {
+    found.clear()
+    _ = own.explore(depth, rows => {
+      found.push(copy rows)
+      :go_on
+    })
+
+    is_bottom = found.all(prefix => prefix.size < depth)
+    if found.size >= wanted or is_bottom { break }
+  }
+
+  found
+}
+
+// Reports the chosen rows whenever they're a solution or there are `cut_depth` of them.
+fn Links.explore(edit self, cut_depth: Int, visit: fn([Row]) -> Next) -> Next {
+  if @open == 0 or @depth == cut_depth { return visit(@chosen[..@depth]) }
   column = @scarcest_column()
   if @sizes[column] == 0 { return :go_on }
 
@@ -91,7 +113,7 @@ fn Links.explore(edit self, visit: fn([Row]) -> Next) -> Next {
     row = @rows[(at - head_count) / max_row_width]
     others = row & ~only(column)
     @choose(row, others)
-    next = @explore(visit)
+    next = @explore(cut_depth, visit)
     @unchoose(others)
     at = @nodes[at].down
   }

@@ -86,3 +86,20 @@ test "the most rows" {
   var links = Links.new(1, List.filled(max_rows, u64(1)))
   expect links.solutions([]).size == max_rows
 }
+
+// These solutions have from one row to seven, so some end above the cut.
+test "each solution lies below exactly one prefix" (extra: SmallRows, bare: u8, wanted: u8) {
+  rows = small_problem(extra, bare)
+  var links = Links.new(small_column_count, rows)
+  prefixes = links.prefixes(wanted)
+  var found = List<List<Row>>()
+  for prefix in prefixes { found.append(links.solutions(prefix)) }
+  expect found.sorted() == plain_solutions(0b111_1111, rows)
+  expect prefixes.size >= min(Int(wanted), found.size)
+}
+
+test "the cut is no deeper than it has to be" {
+  // Each of three columns has two rows to choose from.
+  links = Links.new(3, [1, 1, 2, 2, 4, 4])
+  expect [1, 2, 3, 4, 5, 1000].map(wanted => links.prefixes(wanted).size) == [1, 2, 4, 4, 8, 8]
+}

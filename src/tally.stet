@@ -1,0 +1,65 @@
+// How many solutions each date has.
+import ./calendar { Date, Day, Month }
+
+const slot_count = 12 * 31
+
+// There's a count for every month and day that the board can show. Those that aren't dates, such as
+// February 30, are never read.
+pub type Tally { counts: [Size; slot_count] = [0; slot_count] }
+
+Tally is Equal
+
+pub fn Tally.new() -> Tally { Tally {} }
+
+pub fn Tally.solutions_on(self, date: Date) -> Size { @counts[slot(date.month, date.day)] }
+
+pub fn Tally.total(self) -> Int { calendar.dates.sum(date => @solutions_on(date)) }
+
+pub fn Tally.record(edit self, month: Month, day: Day) {
+  claim every date: Date {
+    @solutions_on(date)
+      == (old self).solutions_on(date) + if date.month == month and date.day == day { 1 } else { 0 }
+  }
+
+  @counts[slot(month, day)] += 1
+}
+
+pub fn Tally.add(edit self, other: Tally) {
+  claim every date: Date {
+    @solutions_on(date) == (old self).solutions_on(date) + other.solutions_on(date)
+  }
+
+  for at in 0..slot_count { @counts[at] += other.counts[at] }
+}
+
+pub fn Tally.cruellest(self) -> Date {
+  // No date has fewer solutions, and every earlier date has more.
+  claim every date: Date { @solutions_on(result) <= @solutions_on(date) }
+  claim every date: Date {
+    if is_earlier(date, result) { @solutions_on(result) < @solutions_on(date) }
+  }
+
+  var worst = Date { month: 1, day: 1 }
+  for at in 0..slot_count {
+    invariant every date: Date {
+      if slot(date.month, date.day) < at { @solutions_on(worst) <= @solutions_on(date) }
+    }
+
+    invariant every date: Date {
+      if is_earlier(date, worst) { @solutions_on(worst) < @solutions_on(date) }
+    }
+
+    (month, day) = (at / 31 + 1, at % 31 + 1)
+    if day <= calendar.days_in(month) and @counts[at] < @solutions_on(worst) {
+      worst = Date { month, day }
+    }
+  }
+
+  worst
+}
+
+fn slot(month: Month, day: Day) -> Int { (month - 1) * 31 + day - 1 }
+
+spec fn is_earlier(a: Date, b: Date) -> Bool {
+  a.month < b.month or (a.month == b.month and a.day < b.day)
+}

@@ -5,7 +5,7 @@
 // squares that they take are the date that shows. That lets one search find the solutions of every
 // date, in half the time that a search for each date takes.
 import ./board { Squares }
-import ./calendar { Date }
+import ./calendar { Date, Day, Month }
 import ./links { Columns, Links, Row }
 import ./shape { Shape }
 
@@ -63,6 +63,13 @@ pub fn is_solution(pieces: [Shape], date: Date, layout: [Squares]) -> Bool {
   }
 
   taken == board.all_squares
+}
+
+// Returns the month and the day that a solution leaves showing, which may not be a real date.
+pub fn showing(solution: [Row]) -> (Month, Day) {
+  month_square = squares_of(solution, month_marker).trailing_zeros()
+  day_square = squares_of(solution, day_marker).trailing_zeros()
+  (month_square - board.month_square(1) + 1, day_square - board.day_square(1) + 1)
 }
 
 fn piece_column(index: Int) -> Columns { u64(1) << (first_piece_column + index) }

@@ -1,0 +1,68 @@
+// Counts every solution of a puzzle, on several threads.
+//
+// The top of the search is cut into numbered prefixes. Each thread has its own links and its own
+// tally, and keeps claiming the next number until there are none left. Then it hands its tally in.
+// Sums don't depend on their order, so it doesn't matter which thread got which prefix.
+import cores
+import ./links { Links, Prefix }
+import ./puzzle { Puzzle }
+import ./tally { Tally }
+
+// The runtime can start no more than this.
+pub type ThreadCount = Int where 1 <= it <= 256
+
+// One prefix can take far longer than another. With this many for each thread, the last ones to
+// finish hold up the rest only briefly.
+const prefixes_per_thread = 64
+
+// All that the threads share.
+locked port Work = Ledger { claim_next, hand_in, total }
+
+type Ledger { prefix_count: Size, claimed: Size = 0, tally: Tally = Tally.new() }
+
+// Returns the number of a prefix that nobody has had yet, or none if they've all been claimed.
+fn Ledger.claim_next(edit self) -> Size? {
+  // The numbers go out in order, with none skipped or repeated.
+  claim if old @claimed < @prefix_count {
+    result == old @claimed and @claimed == old @claimed + 1
+  } else {
+    result is none and @claimed == old @claimed
+  }
+
+  if @claimed >= @prefix_count { return none }
+  @claimed += 1
+  @claimed - 1
+}
+
+fn Ledger.hand_in(edit self, part: Tally) { @tally.add(part) }
+fn Ledger.total(self) -> Tally { @tally }
+
+pub fn every_solution(problem: Puzzle, threads: ThreadCount) -> Tally {
+  share_out(problem.links, problem.links.prefixes(prefixes_per_thread * threads), threads)
+}
+
+fn share_out(original: Links, prefixes: [Prefix], threads: ThreadCount) -> Tally {
+  with Work = Ledger { prefix_count: prefixes.size } {
+    cores.each(threads, _ => {
+      var own_links = copy original, own_tally = Tally.new()
+      while Work.claim_next() is some(number) {
+        exhaust(edit own_links, prefixes[number], edit own_tally)
+      }
+
+      Work.hand_in(own_tally)
+    })
+
+    Work.total()
+  }
+}
+
+// The inner search, where nearly all of the time goes.
+fn exhaust(edit own_links: Links, prefix: Prefix, edit own_tally: Tally) {
+  claim never allocates
+
+  own_links.each_solution(prefix, solution => {
+    (month, day) = puzzle.showing(solution)
+    own_tally.record(month, day)
+    :go_on
+  })
+}

@@ -1,0 +1,48 @@
+import ./calendar { Date }
+import ./plain
+import ./samples
+import ./shape { Shape }
+
+fn plain_counts(pieces: [Shape]) -> List<Int> {
+  plain.solution_counts(pieces, calendar.dates.map(date => (date.month, date.day)))
+}
+
+fn counts_of(found: Tally) -> List<Int> {
+  calendar.dates.map(date => Int(found.solutions_on(date)))
+}
+
+test "every date's count is the plain search's, on any number of threads" {
+  problem = Puzzle.new(samples.large_pieces())
+  expected = plain_counts(problem.pieces)
+  for threads in [1, 2, 3, 16] {
+    expect counts_of(every_solution(problem, threads)) == expected
+  }
+}
+
+// Straight bars fit in few places, which keeps a run short enough to try many orders.
+const bar_drawings = "####### ####### ####### ####### ###### ##### ##"
+
+test "the counts are the same in whatever order the threads claim and hand in" {
+  problem = Puzzle.new(bar_drawings.words().map(drawing => samples.drawn(drawing)))
+  prefixes = problem.links.prefixes(4)
+  found = simulate(only: [], () => share_out(problem.links, prefixes, 3))
+  expect prefixes.size >= 4 and found.total() > 0
+  expect found == share_out(problem.links, [[]], 1)
+}
+
+test "there are plenty of prefixes for the most threads" {
+  problem = Puzzle.new(samples.classic_pieces())
+  expect problem.links.prefixes(prefixes_per_thread * 256).size >= 64 * 256
+}
+
+test "the classic puzzle has its published 24,405 solutions, and October 6 has the fewest" {
+  set_time_limit(120s)
+  found = every_solution(Puzzle.new(samples.classic_pieces()), 4)
+  expect found.total() == 24_405
+  expect found.cruellest() == Date { month: 10, day: 6 }
+  expect found.solutions_on(found.cruellest()) == 7
+}
+
+test "pieces that can't cover the board have no solutions" {
+  expect every_solution(Puzzle.new([samples.drawn("##")]), 2).total() == 0
+}

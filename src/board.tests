@@ -19,7 +19,7 @@ test "each square is found at its own cell" {
 }
 
 test "a date exposes its month and its day, and nothing else" {
-  for date in calendar.dates {
+  for date in calendar.dates() {
     var showing = List<Text>()
     for square in 0..square_count {
       if exposed_on(date) & only(square) != 0 { showing.push(label(square)) }

@@ -9,9 +9,6 @@ Date is Shown {
   fn text(self) -> Text { "{month_name(@month)} {@day}" }
 }
 
-// Every date, from January 1 to December 31.
-pub const dates: List<Date> = list_dates()
-
 pub table days_in(month: Month) -> Day {
   2                 => 29
   4 or 6 or 9 or 11 => 30
@@ -33,10 +30,23 @@ pub table month_name(month: Month) -> Str {
   12 => "December"
 }
 
-fn list_dates() -> List<Date> {
+// Returns every date, from January 1 to December 31.
+pub fn dates() -> List<Date> {
+  claim every date: Date { result.has(date) }
+
   var all = List<Date>()
-  for month in 1..=12 {
-    for day in 1..=days_in(month) { all.push(Date { month, day }) }
+  for month in 1..13 {
+    invariant every date: Date {
+      if date.month < month { all.has(date) }
+    }
+
+    for day in 1..days_in(month) + 1 {
+      invariant every date: Date {
+        if date.month < month or (date.month == month and date.day < day) { all.has(date) }
+      }
+
+      all.push(Date { month, day })
+    }
   }
 
   all

@@ -4,11 +4,11 @@ import ./samples
 import ./shape { Shape }
 
 fn plain_counts(pieces: [Shape]) -> List<Int> {
-  plain.solution_counts(pieces, calendar.dates.map(date => (date.month, date.day)))
+  plain.solution_counts(pieces, calendar.dates().map(date => (date.month, date.day)))
 }
 
 fn counts_of(found: Tally) -> List<Int> {
-  calendar.dates.map(date => Int(found.solutions_on(date)))
+  calendar.dates().map(date => Int(found.solutions_on(date)))
 }
 
 test "every date's count is the plain search's, on any number of threads" {

@@ -3,5 +3,5 @@ import ./board
 import ./calendar
 
 fn main() {
-  Console.print("The board has {board.square_count} squares, for {calendar.dates.size} dates.")
+  Console.print("The board has {board.square_count} squares, for {calendar.dates().size} dates.")
 }

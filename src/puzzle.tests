@@ -7,9 +7,10 @@ test "the plain search agrees with the published counts for the classic puzzle" 
 
 test "a date is solved just if the plain search can solve it" {
   puzzle = Puzzle.new(samples.large_pieces())
-  counts = plain.solution_counts(puzzle.pieces, calendar.dates.map(date => (date.month, date.day)))
+  counts =
+    plain.solution_counts(puzzle.pieces, calendar.dates().map(date => (date.month, date.day)))
   expect counts.has(0) and counts.has(1)
-  for index, date in calendar.dates {
+  for index, date in calendar.dates() {
     expect (puzzle.solve(date) is not none) == (counts[index] > 0)
   }
 }

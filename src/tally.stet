@@ -13,7 +13,7 @@ pub fn Tally.new() -> Tally { Tally {} }
 
 pub fn Tally.solutions_on(self, date: Date) -> Size { @counts[slot(date.month, date.day)] }
 
-pub fn Tally.total(self) -> Int { calendar.dates.sum(date => @solutions_on(date)) }
+pub fn Tally.total(self) -> Int { calendar.dates().sum(date => @solutions_on(date)) }
 
 pub fn Tally.record(edit self, month: Month, day: Day) {
   claim every date: Date {

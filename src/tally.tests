@@ -1,7 +1,7 @@
 // Gives every date two solutions, apart from the lean ones, which get one.
 fn tally_with(lean: [Date]) -> Tally {
   var tally = Tally.new()
-  for date in calendar.dates {
+  for date in calendar.dates() {
     tally.record(date.month, date.day)
     if not lean.has(date) { tally.record(date.month, date.day) }
   }

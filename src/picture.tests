@@ -1,0 +1,41 @@
+import ./samples { drawn }
+
+test "pieces are outlined and lettered" {
+  expect of_pieces([drawn("#.#/###"), drawn("##")]).lines() == [
+    "┌───┐   ┌───┐   ┌───────┐",
+    "│ a │   │ a │   │ b   b │",
+    "│   └───┘   │   └───────┘",
+    "│ a   a   a │",
+    "└───────────┘",
+  ]
+}
+
+test "a piece that would pass 80 characters goes on the next shelf" {
+  bar = drawn("######")
+  expect of_pieces([bar, bar, drawn("#####")]).lines().map(line => line.char_count())
+    == [77, 77, 77]
+  expect of_pieces([bar, bar, bar]).lines().map(line => line.char_count())
+    == [53, 53, 53, 0, 25, 25, 25]
+}
+
+test "a board shows the labels that its pieces leave bare" {
+  // One piece covers February to June, and the other December to the 30th.
+  layout: List<Squares> = [0b11_1110, (1 << 42) - (1 << 11)]
+  expect of_board(layout).lines() == [
+    "┌───┬───────────────────┐",
+    "│Jan│ a   a   a   a   a │",
+    "├───┼───┬───┬───┬───┬───┤",
+    "│Jul│Aug│Sep│Oct│Nov│ b │",
+    "├───┴───┴───┴───┴───┘   └───┐",
+    "│ b   b   b   b   b   b   b │",
+    "│                           │",
+    "│ b   b   b   b   b   b   b │",
+    "│                           │",
+    "│ b   b   b   b   b   b   b │",
+    "│                           │",
+    "│ b   b   b   b   b   b   b │",
+    "│       ┌───┬───────────────┘",
+    "│ b   b │31 │",
+    "└───────┴───┘",
+  ]
+}

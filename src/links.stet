@@ -17,7 +17,8 @@ pub const max_rows = (node_capacity - head_count) / max_row_width
 // takes the same steps to hide, with no branch to mispredict.
 const padding = max_columns
 
-type Column = u16 where it < head_count
+// A u16 would hold a column, but the search is much faster when a node takes eight bytes.
+type Column = u32 where it < head_count
 type Node { up: u16, down: u16, column: Column }
 
 // A set of columns, with one bit for each.
@@ -35,7 +36,7 @@ pub type Next = go_on | stop
 pub type Links {
   nodes: List<Node>,
   rows: List<Row>,
-  sizes: [u16; head_count],    // how many nodes each column has left
+  sizes: [Int; head_count],    // how many nodes each column has left
   open: Columns,               // the columns that no chosen row covers
   chosen: [Row; max_columns],  // the first `depth` are in use
   depth: Size = 0,
@@ -66,7 +67,7 @@ pub fn Links.new(column_count: Size, rows: [Row]) -> Links {
       at += 1
     })
 
-    links.sizes[padding] += u16(max_row_width - row.count_ones())
+    links.sizes[padding] += max_row_width - row.count_ones()
   }
 
   links
@@ -126,7 +127,7 @@ fn Links.explore(edit self, cut_depth: Int, visit: fn([Row]) -> Next) -> Next {
 inline fn Links.scarcest_column(self) -> Column {
   // With the size above the column in one number, the loop needs no branch to compare them.
   var best = Int.max_value()
-  each_column(@open, column => { best = min(best, Int(@sizes[column]) * head_count + column) })
+  each_column(@open, column => { best = min(best, @sizes[column] * head_count + column) })
   Column(best % head_count)
 }
 
@@ -187,7 +188,7 @@ fn Links.uncover(edit self, column: Column) {
 
 fn Links.append(edit self, column: Column, at: u16) {
   last = @nodes[column].up
-  @nodes[at] = Node { up: last, down: column, column }
+  @nodes[at] = Node { up: last, down: u16(column), column }
   @nodes[last].down = at
   @nodes[column].up = at
   @sizes[column] += 1

@@ -15,3 +15,10 @@
 5. A seed gives me the same pieces, totals and cruellest day on any number of cores.
 6. If no set works, the command says so and fails. It never hands me a set that misses a date.
 7. A full count takes seconds: the inner search never allocates, and no core is left without work.
+
+## Other rules
+- Pieces may be turned and flipped, so both faces of the wood get used.
+- A piece has four, five or six squares, joined by their sides. No two in a set are alike, even when
+  turned or flipped.
+- `--tries` only says when to give up. A seed's puzzle is the same for any number that reaches it.
+- A failure prints nothing on standard output.

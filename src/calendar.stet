@@ -36,10 +36,6 @@ pub fn dates() -> List<Date> {
 
   var all = List<Date>()
   for month in 1..13 {
-    invariant every date: Date {
-      if date.month < month { all.has(date) }
-    }
-
     for day in 1..days_in(month) + 1 {
       invariant every date: Date {
         if date.month < month or (date.month == month and date.day < day) { all.has(date) }

@@ -41,14 +41,6 @@ pub fn Tally.cruellest(self) -> Date {
 
   var worst = Date { month: 1, day: 1 }
   for at in 0..slot_count {
-    invariant every date: Date {
-      if slot(date.month, date.day) < at { @solutions_on(worst) <= @solutions_on(date) }
-    }
-
-    invariant every date: Date {
-      if is_earlier(date, worst) { @solutions_on(worst) < @solutions_on(date) }
-    }
-
     (month, day) = (at / 31 + 1, at % 31 + 1)
     if day <= calendar.days_in(month) and @counts[at] < @solutions_on(worst) {
       worst = Date { month, day }

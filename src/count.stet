@@ -23,6 +23,7 @@ type Ledger { prefix_count: Size, claimed: Size = 0, tally: Tally = Tally.new() 
 // Returns the number of a prefix that nobody has had yet, or none if they've all been claimed.
 fn Ledger.claim_next(edit self) -> Size? {
   // The numbers go out in order, with none skipped or repeated.
+  claim @prefix_count == old @prefix_count and @tally == old @tally
   claim if old @claimed < @prefix_count {
     result == old @claimed and @claimed == old @claimed + 1
   } else {
@@ -34,7 +35,12 @@ fn Ledger.claim_next(edit self) -> Size? {
   @claimed - 1
 }
 
-fn Ledger.hand_in(edit self, part: Tally) { @tally.add(part) }
+fn Ledger.hand_in(edit self, part: Tally) {
+  claim @prefix_count == old @prefix_count and @claimed == old @claimed
+
+  @tally.add(part)
+}
+
 fn Ledger.total(self) -> Tally { @tally }
 
 pub fn every_solution(problem: Puzzle, threads: ThreadCount) -> Tally {

@@ -69,3 +69,34 @@ fn ways_to_lie(piece: Shape) -> Set<u64> {
 
   ways
 }
+
+// Returns the solution that's to be printed, as the squares of each piece. It's the first that's
+// found by always branching on whichever square or piece has the fewest placements left. `bare`
+// lists the squares to cover in reading order, with one bit set in each.
+pub fn first_solution(placements: [List<u64>], bare: [u64]) -> List<u64>? {
+  var all: u64 = 0, moves = List<Move>()
+  for square in bare { all |= square }
+  for piece, ways in placements {
+    for cells in ways {
+      if cells & all == cells { moves.push(Move { piece: u64(1) << piece, cells }) }
+    }
+  }
+
+  needs = bare.map(cells => Move { piece: 0, cells })
+    + List.filled_by(placements.size, piece => Move { piece: u64(1) << piece, cells: 0 })
+  found = try first_from(moves, needs)
+  found.sorted_by(move => move.piece).map(move => move.cells)
+}
+
+fn first_from(moves: [Move], needs: [Move]) -> List<Move>? {
+  scarcest = needs.min_by(need => moves.count(move => overlap(move, need))) else return []
+  for move in moves.filter(move => overlap(move, scarcest)) {
+    moves_left = moves.filter(other => not overlap(other, move))
+    needs_left = needs.filter(need => not overlap(need, move))
+    if first_from(moves_left, needs_left) is some(rest) { return rest + [move] }
+  }
+
+  none
+}
+
+fn overlap(a: Move, b: Move) -> Bool { (a.piece & b.piece) | (a.cells & b.cells) != 0 }

@@ -1,3 +1,5 @@
+import random
+import ./invent
 import ./plain
 import ./samples
 
@@ -13,6 +15,25 @@ test "a date is solved just if the plain search can solve it" {
   for index, date in calendar.dates() {
     expect (puzzle.solve(date) is not none) == (counts[index] > 0)
   }
+}
+
+fn Puzzle.solve_plainly(self, date: Date) -> Layout? {
+  squares = List.filled_by(board.square_count, square => board.only(square))
+  bare = squares.filter(square => square & board.exposed_on(date) == 0)
+  plain.first_solution(@pieces.map(piece => piece.placements()), bare)
+}
+
+test "of a date's solutions, the one that's chosen is the plain version's" {
+  puzzle = Puzzle.new(samples.classic_pieces())
+  for date in [Date { month: 10, day: 6 }, Date { month: 1, day: 25 }] {
+    expect puzzle.solve(date) == puzzle.solve_plainly(date)
+  }
+}
+
+test "invented pieces get the plain version's solution too" (seed: u64, date: Date) {
+  var rng = random.new(seed)
+  puzzle = Puzzle.new(invent.pieces(edit rng))
+  expect puzzle.solve(date) == puzzle.solve_plainly(date)
 }
 
 test "the check accepts a solution, and refuses each way of cheating" {

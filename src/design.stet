@@ -12,7 +12,7 @@ pub data Design { puzzle: Puzzle, rejected: Size }
 // Returns the seed's first set that misses no date, or none if all of its first `tries` sets do.
 pub fn first_survivor(seed: u64, tries: Tries) -> Design? {
   claim if result is some(design) {
-    every date: Date { design.puzzle.solve(date) is not none }
+    every date: Date { design.puzzle.can_expose(date) }
   }
 
   var rng = random.new(seed)
@@ -24,9 +24,8 @@ pub fn first_survivor(seed: u64, tries: Tries) -> Design? {
   none
 }
 
-// One solution for each date is enough, which is far quicker to find than all of them.
 fn exposes_every_date(candidate: Puzzle) -> Bool {
-  claim result == every date: Date { candidate.solve(date) is not none }
+  claim result == every date: Date { candidate.can_expose(date) }
 
-  parallel.find_where(calendar.dates(), date => candidate.solve(date) is none) is none
+  parallel.find_where(calendar.dates(), date => not candidate.can_expose(date)) is none
 }

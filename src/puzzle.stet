@@ -7,13 +7,18 @@
 import ./board { Squares }
 import ./calendar { Date, Day, Month }
 import ./links { Columns, Links, Row }
+import ./preference
 import ./shape { Shape }
 
 const month_marker: Columns = 1 << board.square_count
 const day_marker: Columns = month_marker << 1
 const first_piece_column = board.square_count + 2
 
-pub type Puzzle { pub readonly pieces: List<Shape>, pub readonly links: Links }
+pub type Puzzle {
+  pub readonly pieces: List<Shape>,
+  pub readonly placements: List<List<Squares>>,  // for each piece, everywhere that it can lie
+  pub readonly links: Links,
+}
 
 // The squares that each piece covers, in the order of the pieces.
 pub type Layout = List<Squares>
@@ -25,40 +30,48 @@ pub fn Puzzle.new(take pieces: List<Shape>) -> Puzzle {
   }
 
   for day in 1..=31 { rows.push(day_marker | board.only(board.day_square(day))) }
-  for index, piece in pieces {
-    for squares in piece.placements() { rows.push(piece_column(index) | squares) }
+  placements = pieces.map(piece => piece.placements())
+  for index, ways in placements {
+    for squares in ways { rows.push(piece_column(index) | squares) }
   }
 
-  Puzzle { links: Links.new(first_piece_column + pieces.size, rows), pieces }
+  Puzzle { links: Links.new(first_piece_column + pieces.size, rows), pieces, placements }
 }
 
 // Returns a way to expose the date, or none if there isn't one. It's the same one on every run.
 pub fn Puzzle.solve(self, date: Date) -> Layout? {
-  claim if result is some(layout) { is_solution(@pieces, date, layout) }
+  claim if result is some(layout) { is_solution(@placements, date, layout) }
 
+  layout = try preference.choose(@placements, @solutions(date, Int.max_value()))
+  if not is_solution(@placements, date, layout) { panic("the search found a wrong solution") }
+  layout
+}
+
+// One solution is enough to tell, which is far quicker to find than all of them.
+pub fn Puzzle.can_expose(self, date: Date) -> Bool {
+  @solutions(date, 1).any(layout => is_solution(@placements, date, layout))
+}
+
+fn Puzzle.solutions(self, date: Date, wanted: Int) -> List<Layout> {
   markers = [
     month_marker | board.only(board.month_square(date.month)),
     day_marker | board.only(board.day_square(date.day)),
   ]
-  var own_links = copy @links, rows = [Row(0); links.max_columns], is_found = false
-  own_links.each_solution(markers, solution => {
-    rows[..solution.size].copy_from(solution)
-    is_found = true
-    :stop
+  var own_links = copy @links, found = List<Layout>()
+  own_links.each_solution(markers, rows => {
+    found.push(List.filled_by(@pieces.size, index => squares_of(rows, piece_column(index))))
+    if found.size < wanted { :go_on } else { :stop }
   })
 
-  if not is_found { return none }
-  layout = List.filled_by(@pieces.size, index => squares_of(rows, piece_column(index)))
-  if not is_solution(@pieces, date, layout) { panic("the search found a wrong solution") }
-  layout
+  found
 }
 
 // The rules of the puzzle. They're checked without the links.
-pub fn is_solution(pieces: [Shape], date: Date, layout: [Squares]) -> Bool {
-  if layout.size != pieces.size { return false }
+pub fn is_solution(placements: [List<Squares>], date: Date, layout: [Squares]) -> Bool {
+  if layout.size != placements.size { return false }
   var taken = board.exposed_on(date)
   for index, squares in layout {
-    if squares & taken != 0 or not pieces[index].placements().has(squares) { return false }
+    if squares & taken != 0 or not placements[index].has(squares) { return false }
     taken |= squares
   }
 

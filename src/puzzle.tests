@@ -14,13 +14,14 @@ test "a date is solved just if the plain search can solve it" {
   expect counts.has(0) and counts.has(1)
   for index, date in calendar.dates() {
     expect (puzzle.solve(date) is not none) == (counts[index] > 0)
+    expect puzzle.can_expose(date) == (counts[index] > 0)
   }
 }
 
 fn Puzzle.solve_plainly(self, date: Date) -> Layout? {
   squares = List.filled_by(board.square_count, square => board.only(square))
   bare = squares.filter(square => square & board.exposed_on(date) == 0)
-  plain.first_solution(@pieces.map(piece => piece.placements()), bare)
+  plain.first_solution(@placements, bare)
 }
 
 test "of a date's solutions, the one that's chosen is the plain version's" {
@@ -38,7 +39,7 @@ test "invented pieces get the plain version's solution too" (seed: u64, date: Da
 
 test "the check accepts a solution, and refuses each way of cheating" {
   puzzle = Puzzle.new(samples.classic_pieces())
-  pieces = puzzle.pieces
+  pieces = puzzle.placements
   date = Date { month: 10, day: 6 }
   layout = puzzle.solve(date) else panic("the classic puzzle exposes every date")
   expect is_solution(pieces, date, layout)

@@ -18,10 +18,18 @@ const first_day_square = month_rows * months_per_row
 
 pub type Square = Int where 0 <= it < square_count
 
-// A set of squares, with one bit for each.
+// A set of squares, with one bit for each. Every row takes seven bits, so a shift slides a piece.
+// The 31st is the lowest bit and January the highest, because a search goes from the lowest bit up,
+// and it meets a third as many dead ends if it leaves the months until last.
 pub type Squares = u64
 
-pub const all_squares: Squares = (1 << square_count) - 1
+pub const bit_count = 45
+
+const square_bits: List<Squares> = List.filled_by(square_count, square => bit_of(cell_of(square)))
+
+pub const month_squares = range_of(0, first_day_square)
+pub const day_squares = range_of(first_day_square, square_count)
+pub const all_squares = month_squares | day_squares
 
 // A place on a grid, counted from the top left.
 pub data Cell { row: Int, column: Int }
@@ -31,11 +39,19 @@ Cell is Ordered
 pub fn month_square(month: Month) -> Square { month - 1 }
 pub fn day_square(day: Day) -> Square { first_day_square + day - 1 }
 
-pub fn only(square: Square) -> Squares { u64(1) << square }
+pub fn only(square: Square) -> Squares { square_bits[square] }
 
 // Returns the two squares that have to show on this date.
 pub fn exposed_on(date: Date) -> Squares {
   only(month_square(date.month)) | only(day_square(date.day))
+}
+
+// Returns the month and the day that a solution leaves bare, which may not be a real date.
+pub fn showing(bare: Squares) -> (Month, Day) {
+  // Each row of months has a bit to spare, and the rows of days have none.
+  month_place = bit_count - bare.bit_width()
+  day_place = bit_count - 1 - bare.trailing_zeros()
+  (month_place + Int(month_place < days_per_row), day_place - month_rows * days_per_row + 1)
 }
 
 pub fn cell_of(square: Square) -> Cell {
@@ -65,4 +81,15 @@ pub fn label(square: Square) -> Text {
   } else {
     "{square - first_day_square + 1}"
   }
+}
+
+fn bit_of(cell: Cell) -> Squares {
+  u64(1) << (bit_count - 1 - cell.row * days_per_row - cell.column)
+}
+
+// Returns the squares from `first` up to `end`, in reading order.
+pub fn range_of(first: Square, end: Int) -> Squares {
+  var squares: Squares = 0
+  for square in first..end { squares |= only(square) }
+  squares
 }

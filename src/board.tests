@@ -28,3 +28,7 @@ test "a date exposes its month and its day, and nothing else" {
     expect showing == ["{"{date}".first_bytes(3)}", "{date.day}"]
   }
 }
+
+test "a date is read back from the squares that it exposes" {
+  for date in calendar.dates() { expect showing(exposed_on(date)) == (date.month, date.day) }
+}

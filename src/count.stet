@@ -4,8 +4,9 @@
 // tally, and keeps claiming the next number until there are none left. Then it hands its tally in.
 // Sums don't depend on their order, so it doesn't matter which thread got which prefix.
 import cores
-import ./links { Links, Prefix }
+import ./board
 import ./puzzle { Puzzle }
+import ./search { Position, Search }
 import ./tally { Tally }
 
 // The runtime can start no more than this.
@@ -44,15 +45,16 @@ fn Ledger.hand_in(edit self, part: Tally) {
 fn Ledger.total(self) -> Tally { @tally }
 
 pub fn every_solution(problem: Puzzle, threads: ThreadCount) -> Tally {
-  share_out(problem.links, problem.links.prefixes(prefixes_per_thread * threads), threads)
+  prefixes = search.prefixes(problem.links, problem.start(), prefixes_per_thread * threads)
+  share_out(problem, prefixes, threads)
 }
 
-fn share_out(original: Links, prefixes: [Prefix], threads: ThreadCount) -> Tally {
+fn share_out(problem: Puzzle, prefixes: [Position], threads: ThreadCount) -> Tally {
   with Work = Ledger { prefix_count: prefixes.size } {
     cores.each(threads, _ => {
-      var own_links = copy original, own_tally = Tally.new()
+      var own_search = Search.new(problem.links), own_tally = Tally.new()
       while Work.claim_next() is some(number) {
-        exhaust(edit own_links, prefixes[number], edit own_tally)
+        exhaust(edit own_search, prefixes[number], edit own_tally)
       }
 
       Work.hand_in(own_tally)
@@ -63,11 +65,11 @@ fn share_out(original: Links, prefixes: [Prefix], threads: ThreadCount) -> Tally
 }
 
 // The inner search, where nearly all of the time goes.
-fn exhaust(edit own_links: Links, prefix: Prefix, edit own_tally: Tally) {
+fn exhaust(edit own_search: Search, prefix: Position, edit own_tally: Tally) {
   claim never allocates
 
-  own_links.each_solution(prefix, solution => {
-    (month, day) = puzzle.showing(solution)
+  own_search.each_solution(prefix, solution => {
+    (month, day) = board.showing(solution.bare())
     own_tally.record(month, day)
     :go_on
   })

@@ -1,3 +1,5 @@
+import ./plain
+
 // With so few columns, generated rows often clash and often fit together.
 const small_column_count = 7
 type SmallRow = u64 where 1 <= it < 1 << small_column_count
@@ -14,92 +16,76 @@ fn small_problem(rows: SmallRows, bare: u8) -> List<Row> {
   all
 }
 
-// The plain version. Each row is either in the solution or not.
-fn plain_solutions(open: Columns, rows: [Row]) -> List<List<Row>> {
+// Searches as search.stet does, but with nothing that's particular to the puzzle.
+fn Links.solutions(edit self, open: Columns, open_before: Columns = ~u64(0)) -> List<List<Row>> {
   if open == 0 { return [[]] }
-  row = rows.first() else return []
-  var found = plain_solutions(open, rows[1..])
-  if row & open == row {
-    for rest in plain_solutions(open ^ row, rows[1..]) { found.push((rest + [row]).sorted()) }
+  var fitting = List<Row>(), found = List<List<Row>>()
+  @sift(open, open_before, (row, fits) => {
+    if fits { fitting.push(row) }
+  })
+
+  mark = @hidden_count
+  for row in fitting {
+    for rest in @solutions(open ^ row, open) { found.push((rest + [row]).sorted()) }
   }
 
+  @restore(mark)
   found.sorted()
 }
 
-fn Links.solutions(edit self, prefix: [Row]) -> List<List<Row>> {
-  var found = List<List<Row>>()
-  @each_solution(prefix, rows => {
-    found.push(rows.sorted())
-    :go_on
-  })
-
-  found.sorted()
+fn Links.rows_in(edit self, column: Int) -> List<Row> {
+  var rows = List<Row>()
+  @sift(u64(1) << column, ~u64(0), (row, _) => rows.push(row))
+  rows
 }
 
 fn Links.is_like(self, other: Links) -> Bool {
-  used = head_count + @rows.size * max_row_width
-  @nodes[..used] == other.nodes[..used]
-    and (@sizes, @open, @depth) == (other.sizes, other.open, other.depth)
+  (@up, @down, @hidden_count) == (other.up, other.down, other.hidden_count)
 }
 
 test "the example from Knuth's paper has one solution" {
-  rows: List<Row> = [0b0010110, 0b1001001, 0b0110010, 0b1001000, 0b0100001, 0b0001101]
-  var links = Links.new(7, rows)
-  expect links.solutions([]) == [[0b0010110, 0b0100001, 0b1001000]]
+  var links = Links.new([0b0010110, 0b1001001, 0b0110010, 0b1001000, 0b0100001, 0b0001101])
+  expect links.solutions(0b111_1111) == [[0b0010110, 0b0100001, 0b1001000]]
 }
 
 test "it finds each of the plain version's solutions once" (extra: SmallRows, bare: u8) {
   rows = small_problem(extra, bare)
-  var links = Links.new(small_column_count, rows)
-  expect links.solutions([]) == plain_solutions(0b111_1111, rows)
+  var links = Links.new(rows)
+  expect links.solutions(0b111_1111) == plain.exact_covers(0b111_1111, rows)
+  expect links.is_like(Links.new(rows))
 }
 
-test "a search that's stopped reports no more, and restores the links" (
-  extra: SmallRows,
-  wanted: u8,
-) {
-  rows = small_problem(extra, 255)
-  fresh = Links.new(small_column_count, rows)
-  var links = copy fresh, seen = 0
-  links.each_solution([1], _ => {
-    seen += 1
-    if seen > wanted { :stop } else { :go_on }
-  })
+test "rows that clash are out of their list until they're restored" {
+  rows: List<Row> = [0b0011, 0b0101, 0b0111, 0b0001, 0b1001]
+  var links = Links.new(rows)
+  links.sift(0b0001, 0b1101, (_, _) => {})
+  expect links.rows_in(0) == [0b0101, 0b0001, 0b1001]
 
-  expect seen == min(Int(wanted) + 1, plain_solutions(0b111_1110, rows).size)
-  expect links.is_like(fresh)
+  mark = links.hidden_count
+  links.sift(0b0001, 0b0001, (_, _) => {})
+  expect links.rows_in(0) == [0b0001]
+
+  links.restore(mark)
+  expect links.rows_in(0) == [0b0101, 0b0001, 0b1001]
+  links.restore(0)
+  expect links.rows_in(0) == rows
 }
 
 test "no columns have one solution, and a column with no rows has none" {
-  var nothing = Links.new(0, []), impossible = Links.new(2, [1])
-  expect nothing.solutions([]) == [[]] and impossible.solutions([]).is_empty()
+  var nothing = Links.new([]), impossible = Links.new([1])
+  expect nothing.solutions(0) == [[]] and impossible.solutions(0b11).is_empty()
 }
 
-test "the most columns, the deepest solution and the widest rows" {
-  var rows = List.filled_by(max_columns, column => u64(1) << column)
-  rows.extend([0xff, 0xff << (max_columns - 8)])
-  var links = Links.new(max_columns, rows)
-  expect links.solutions([]).map(solution => solution.size).sorted() == [49, 56, 56, 63]
+test "the most columns, the deepest solution and wide rows" {
+  var rows = List.filled_by(column_count, column => u64(1) << column)
+  rows.extend([0xff, 0xff << (column_count - 8)])
+  var links = Links.new(rows)
+  expect links.solutions(~u64(0)).map(solution => solution.size).sorted() == [50, 57, 57, 64]
 }
 
-test "the most rows" {
-  var links = Links.new(1, List.filled(max_rows, u64(1)))
-  expect links.solutions([]).size == max_rows
-}
-
-// These solutions have from one row to seven, so some end above the cut.
-test "each solution lies below exactly one prefix" (extra: SmallRows, bare: u8, wanted: u8) {
-  rows = small_problem(extra, bare)
-  var links = Links.new(small_column_count, rows)
-  prefixes = links.prefixes(wanted)
-  var found = List<List<Row>>()
-  for prefix in prefixes { found.append(links.solutions(prefix)) }
-  expect found.sorted() == plain_solutions(0b111_1111, rows)
-  expect prefixes.size >= min(Int(wanted), found.size)
-}
-
-test "the cut is no deeper than it has to be" {
-  // Each of three columns has two rows to choose from.
-  links = Links.new(3, [1, 1, 2, 2, 4, 4])
-  expect [1, 2, 3, 4, 5, 1000].map(wanted => links.prefixes(wanted).size) == [1, 2, 4, 4, 8, 8]
+test "the most rows, which can all be hidden at once" {
+  var links = Links.new(List.filled(max_rows, u64(0b11)))
+  expect links.solutions(0b01, 0b01).is_empty() and links.hidden_count == max_rows
+  links.restore(0)
+  expect links.solutions(0b11).size == max_rows
 }

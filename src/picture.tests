@@ -20,7 +20,7 @@ test "a piece that would pass 80 characters goes on the next shelf" {
 
 test "a board shows the labels that its pieces leave bare" {
   // One piece covers February to June, and the other December to the 30th.
-  layout: List<Squares> = [0b11_1110, (1 << 42) - (1 << 11)]
+  layout: List<Squares> = [board.range_of(1, 6), board.range_of(11, 42)]
   expect of_board(layout).lines() == [
     "┌───┬───────────────────┐",
     "│Jan│ a   a   a   a   a │",

@@ -100,3 +100,15 @@ fn first_from(moves: [Move], needs: [Move]) -> List<Move>? {
 }
 
 fn overlap(a: Move, b: Move) -> Bool { (a.piece & b.piece) | (a.cells & b.cells) != 0 }
+
+// Returns every way to cover the open columns, each of them once. A row is either in it or not.
+pub fn exact_covers(open: u64, rows: [u64]) -> List<List<u64>> {
+  if open == 0 { return [[]] }
+  row = rows.first() else return []
+  var found = exact_covers(open, rows[1..])
+  if row & open == row {
+    for rest in exact_covers(open ^ row, rows[1..]) { found.push((rest + [row]).sorted()) }
+  }
+
+  found.sorted()
+}

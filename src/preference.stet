@@ -1,7 +1,7 @@
 // Chooses which of a date's solutions to print. The choice doesn't depend on the order in which
 // they were found, so the search can change, and a seed still prints the same picture.
 import ./board { Squares }
-import ./puzzle { Layout }
+import ./painting { Layout }
 
 // A piece on some squares. A goal is one with only a square, or only a piece.
 type Move { piece: u64, squares: Squares }

@@ -45,14 +45,14 @@ fn Ledger.hand_in(edit self, part: Tally) {
 fn Ledger.total(self) -> Tally { @tally }
 
 pub fn every_solution(problem: Puzzle, threads: ThreadCount) -> Tally {
-  prefixes = search.prefixes(problem.links, problem.start(), prefixes_per_thread * threads)
+  prefixes = problem.search.prefixes(problem.start(), prefixes_per_thread * threads)
   share_out(problem, prefixes, threads)
 }
 
 fn share_out(problem: Puzzle, prefixes: [Position], threads: ThreadCount) -> Tally {
   with Work = Ledger { prefix_count: prefixes.size } {
     cores.each(threads, _ => {
-      var own_search = Search.new(problem.links), own_tally = Tally.new()
+      var own_search = copy problem.search, own_tally = Tally.new()
       while Work.claim_next() is some(number) {
         exhaust(edit own_search, prefixes[number], edit own_tally)
       }

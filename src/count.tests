@@ -24,7 +24,7 @@ const bar_drawings = "####### ####### ####### ####### ###### ##### ##"
 
 test "the counts are the same in whatever order the threads claim and hand in" {
   problem = Puzzle.new(bar_drawings.words().map(drawing => samples.drawn(drawing)))
-  prefixes = search.prefixes(problem.links, problem.start(), 4)
+  prefixes = problem.search.prefixes(problem.start(), 4)
   found = simulate(only: [], () => share_out(problem, prefixes, 3))
   expect prefixes.size >= 4 and found.total() > 0
   expect found == share_out(problem, [problem.start()], 1)
@@ -32,7 +32,7 @@ test "the counts are the same in whatever order the threads claim and hand in" {
 
 test "there are plenty of prefixes for the most threads" {
   problem = Puzzle.new(samples.classic_pieces())
-  expect search.prefixes(problem.links, problem.start(), prefixes_per_thread * 256).size >= 64 * 256
+  expect problem.search.prefixes(problem.start(), prefixes_per_thread * 256).size >= 64 * 256
 }
 
 test "the classic puzzle has its published 24,405 solutions, and October 6 has the fewest" {

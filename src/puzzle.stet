@@ -2,7 +2,6 @@
 import ./board { Squares }
 import ./calendar { Date }
 import ./columns
-import ./links { Links }
 import ./painting { Layout }
 import ./preference
 import ./search { Position, Search }
@@ -11,12 +10,12 @@ import ./shape { Shape }
 pub type Puzzle {
   pub readonly pieces: List<Shape>,
   pub readonly placements: List<List<Squares>>,  // for each piece, everywhere that it can lie
-  pub readonly links: Links,
+  pub readonly search: Search,
 }
 
 pub fn Puzzle.new(take pieces: List<Shape>) -> Puzzle {
   placements = pieces.map(piece => piece.placements())
-  Puzzle { links: Links.new(columns.rows(placements)), pieces, placements }
+  Puzzle { search: Search.new(placements), pieces, placements }
 }
 
 // Returns the empty board, from which a search finds the solutions of every date.
@@ -38,7 +37,7 @@ pub fn Puzzle.can_expose(self, date: Date) -> Bool {
 
 fn Puzzle.solutions(self, date: Date, wanted: Int) -> List<Layout> {
   start = @start().after(columns.markers | board.exposed_on(date))
-  var own_search = Search.new(@links), found = List<Layout>()
+  var own_search = copy @search, found = List<Layout>()
   own_search.each_solution(start, solution => {
     found.push(solution.layout(@pieces.size))
     if found.size < wanted { :go_on } else { :stop }

@@ -1,5 +1,8 @@
 // The search, which fills the board from its lowest bit up with the rows that the links offer.
+import ./board { Squares }
+import ./columns { max_pieces }
 import ./links { Columns, Links, Row }
+import ./lookahead { Lookahead }
 import ./painting { Painting }
 
 // A point in the search: the columns that no chosen row covers, and what's on the board so far.
@@ -8,9 +11,15 @@ pub data Position { open: Columns, painting: Painting }
 // What a search is to do after it has reported a solution.
 pub type Next = go_on | stop
 
-// All that one thread needs. The rows that are waiting to be tried, at every depth, are on one
-// stack. No list is read twice on the way down, so that has room for them.
-pub type Search { links: Links, waiting: [Row; links.max_rows] }
+// A row to choose, and the squares that it leaves to the markers.
+type Move { row: Row, stranded: Squares }
+
+// The moves that are waiting to be tried, at every depth, are on one stack. A square's list has at
+// most one row for each orientation of each piece, and one for a marker.
+const stack_size = (max_pieces + 2) * (max_pieces * lookahead.max_orientations + 1)
+
+// Each thread needs a copy of its own.
+pub type Search { links: Links, lookahead: Lookahead, waiting: [Move; stack_size] }
 
 pub fn Position.start(open: Columns) -> Position { Position { open, painting: Painting.blank() } }
 
@@ -18,9 +27,17 @@ pub inline fn Position.after(self, row: Row) -> Position {
   Position { open: @open ^ row, painting: @painting.with_row(row) }
 }
 
-// The search gets its own copy of the links.
-pub fn Search.new(original: Links) -> Search {
-  Search { links: original, waiting: [0; links.max_rows] }
+inline fn Position.after_move(self, move: Move) -> Position {
+  @after(move.row).after(lookahead.with_markers(move.stranded))
+}
+
+// `placements` lists everywhere that each piece can lie.
+pub fn Search.new(placements: [List<Squares>]) -> Search {
+  Search {
+    links: Links.new(columns.rows(placements)),
+    lookahead: Lookahead.new(placements),
+    waiting: [Move { row: 0, stranded: 0 }; stack_size],
+  }
 }
 
 // Calls `visit` with each solution below the prefix, until it says to stop. The links end up as
@@ -33,8 +50,8 @@ pub fn Search.each_solution(edit self, prefix: Position, visit: fn(Painting) -> 
 
 // Cuts the search at the first depth that gives as many prefixes as are wanted, or at the bottom if
 // none does. Each solution lies below exactly one of them.
-pub fn prefixes(original: Links, start: Position, wanted: Int) -> List<Position> {
-  var own = Search.new(original), found: List<Position> = [start]
+pub simd fn Search.prefixes(self, start: Position, wanted: Int) -> List<Position> {
+  var own = copy self, found: List<Position> = [start]
   while found.size < wanted and found.any(prefix => prefix.open != 0) {
     var deeper = List<Position>()
     for prefix in found {
@@ -44,7 +61,7 @@ pub fn prefixes(original: Links, start: Position, wanted: Int) -> List<Position>
       }
 
       end = own.list_moves(prefix.open, ~u64(0), 0)
-      for row in own.waiting[..end] { deeper.push(prefix.after(row)) }
+      for move in own.waiting[..end] { deeper.push(prefix.after_move(move)) }
     }
 
     found = deeper
@@ -65,7 +82,8 @@ simd fn Search.explore(
   mark = @links.hidden_count
   var next = Next.go_on
   for at in first..end {
-    there = here.after(@waiting[at])
+    there = here.after_move(@waiting[at])
+    if lookahead.hides_every_day(there.open) { continue }
     next = if there.open == 0 {
       visit(there.painting)
     } else {
@@ -79,13 +97,23 @@ simd fn Search.explore(
   next
 }
 
-// Stacks up the rows that could cover the lowest open column, and returns where they end.
+// Stacks up the moves that cover the lowest open column and aren't plainly dead ends, and returns
+// where they end. Each is written whether or not it's kept, which saves a branch that's hard to
+// predict.
 inline fn Search.list_moves(edit self, open: Columns, open_before: Columns, first: Size) -> Size {
-  var end = first
+  var fitting_end = first
   @links.sift(open, open_before, (row, fits) => {
-    @waiting[end] = row
-    end += Int(fits)
+    @waiting[fitting_end].row = row
+    fitting_end += Int(fits)
   })
+
+  var end = first
+  for at in first..fitting_end {
+    row = @waiting[at].row
+    stranded = @lookahead.stranded(open ^ row)
+    @waiting[end] = Move { row, stranded }
+    end += Int(lookahead.markers_suffice(open ^ row, stranded))
+  }
 
   end
 }

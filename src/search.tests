@@ -1,6 +1,4 @@
 import sim
-import ./board { Squares }
-import ./columns
 import ./plain
 import ./samples
 
@@ -29,7 +27,7 @@ fn any_problem() -> Problem {
   Problem { placements, rows, start: Position.start(open) }
 }
 
-fn Problem.search(self) -> Search { Search.new(Links.new(@rows)) }
+fn Problem.search(self) -> Search { Search.new(@placements) }
 
 // A solution is compared as its squares for each piece, and then its bare squares.
 fn Problem.described(self, solution: Painting) -> List<Squares> {
@@ -79,7 +77,7 @@ test "each solution lies below exactly one prefix" (wanted: u8) {
   problem = any_problem()
   all = problem.plain_solutions()
   var own = problem.search()
-  cut = prefixes(own.links, problem.start, wanted)
+  cut = own.prefixes(problem.start, wanted)
   expect problem.solutions_below(edit own, cut) == all
   expect cut.size >= min(Int(wanted), all.size)
 }
@@ -88,6 +86,6 @@ test "the cut is no deeper than it has to be" {
   // Three single squares can go on Jan, Feb and Mar in six ways.
   placements = List.filled(3, samples.drawn("#").placements())
   start = Position.start(columns.all(3) & ~(board.range_of(3, 43) | columns.markers))
-  original = Links.new(columns.rows(placements))
-  expect [1, 2, 3, 4, 1000].map(wanted => prefixes(original, start, wanted).size) == [1, 3, 3, 6, 6]
+  own = Search.new(placements)
+  expect [1, 2, 3, 4, 1000].map(wanted => own.prefixes(start, wanted).size) == [1, 3, 3, 6, 6]
 }

@@ -5,6 +5,7 @@
 // Sums don't depend on their order, so it doesn't matter which thread got which prefix.
 import cores
 import ./board
+import ./memo { Memo }
 import ./puzzle { Puzzle }
 import ./search { Position, Search }
 import ./tally { Tally }
@@ -15,6 +16,10 @@ pub type ThreadCount = Int where 1 <= it <= 256
 // One prefix can take far longer than another. With this many for each thread, the last ones to
 // finish hold up the rest only briefly.
 const prefixes_per_thread = 64
+
+// The size of each thread's memo.
+const memo_entries = 8192
+const memo_solutions = 4096
 
 // All that the threads share.
 locked port Work = Ledger { claim_next, hand_in, total }
@@ -53,8 +58,9 @@ fn share_out(problem: Puzzle, prefixes: [Position], threads: ThreadCount) -> Tal
   with Work = Ledger { prefix_count: prefixes.size } {
     cores.each(threads, _ => {
       var own_search = copy problem.search, own_tally = Tally.new()
+      var own_memo = Memo.new(memo_entries, memo_solutions)
       while Work.claim_next() is some(number) {
-        exhaust(edit own_search, prefixes[number], edit own_tally)
+        exhaust(edit own_search, edit own_memo, prefixes[number], edit own_tally)
       }
 
       Work.hand_in(own_tally)
@@ -65,10 +71,10 @@ fn share_out(problem: Puzzle, prefixes: [Position], threads: ThreadCount) -> Tal
 }
 
 // The inner search, where nearly all of the time goes.
-fn exhaust(edit own_search: Search, prefix: Position, edit own_tally: Tally) {
+fn exhaust(edit own_search: Search, edit own_memo: Memo, prefix: Position, edit own_tally: Tally) {
   claim never allocates
 
-  own_search.each_solution(prefix, solution => {
+  own_search.each_solution(edit own_memo, prefix, solution => {
     (month, day) = board.showing(solution.bare())
     own_tally.record(month, day)
     :go_on

@@ -32,6 +32,13 @@ pub inline fn Painting.with_row(self, row: Row) -> Painting {
   Painting { layers }
 }
 
+// Adds what the other painting has on these squares, which have to be blank.
+pub inline fn Painting.with_part_of(self, other: Painting, squares: Squares) -> Painting {
+  var layers = @layers
+  for k in 0..layer_count { layers[k] |= other.layers[k] & squares }
+  Painting { layers }
+}
+
 pub fn Painting.bare(self) -> Squares { @layers[bare_layer] }
 
 // Reads a finished painting. In any other, the blank squares would pass for piece 0.

@@ -2,6 +2,7 @@
 import ./board { Squares }
 import ./calendar { Date }
 import ./columns
+import ./memo { Memo }
 import ./painting { Layout }
 import ./preference
 import ./search { Position, Search }
@@ -37,8 +38,8 @@ pub fn Puzzle.can_expose(self, date: Date) -> Bool {
 
 fn Puzzle.solutions(self, date: Date, wanted: Int) -> List<Layout> {
   start = @start().after(columns.markers | board.exposed_on(date))
-  var own_search = copy @search, found = List<Layout>()
-  own_search.each_solution(start, solution => {
+  var own_search = copy @search, memo = Memo.new(512, 16), found = List<Layout>()
+  own_search.each_solution(edit memo, start, solution => {
     found.push(solution.layout(@pieces.size))
     if found.size < wanted { :go_on } else { :stop }
   })

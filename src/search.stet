@@ -3,6 +3,7 @@ import ./board { Squares }
 import ./columns { max_pieces }
 import ./links { Columns, Links, Row }
 import ./lookahead { Lookahead }
+import ./memo { Memo, Run }
 import ./painting { Painting }
 
 // A point in the search: the columns that no chosen row covers, and what's on the board so far.
@@ -41,11 +42,16 @@ pub fn Search.new(placements: [List<Squares>]) -> Search {
 }
 
 // Calls `visit` with each solution below the prefix, until it says to stop. The links end up as
-// they began.
-pub fn Search.each_solution(edit self, prefix: Position, visit: fn(Painting) -> Next) {
+// they began. The memo has to be new, or have been used only with the same pieces.
+pub simd fn Search.each_solution(
+  edit self,
+  edit memo: Memo,
+  prefix: Position,
+  visit: fn(Painting) -> Next,
+) {
   claim never allocates
 
-  _ = if prefix.open == 0 { visit(prefix.painting) } else { @explore(prefix, ~u64(0), 0, visit) }
+  _ = @enter(edit memo, prefix, ~u64(0), 0, visit)
 }
 
 // Cuts the search at the first depth that gives as many prefixes as are wanted, or at the bottom if
@@ -70,31 +76,55 @@ pub simd fn Search.prefixes(self, start: Position, wanted: Int) -> List<Position
   found
 }
 
-// The stack is free from `first` on.
+// Reports the solutions below a position. The stack is free from `first` on.
+inline fn Search.enter(
+  edit self,
+  edit memo: Memo,
+  here: Position,
+  open_before: Columns,
+  first: Size,
+  visit: fn(Painting) -> Next,
+) -> Next {
+  if here.open == 0 { return report(edit memo, here.painting, visit) }
+  if lookahead.hides_every_day(here.open) { return :go_on }
+  if memo.recall(here.open) is some(run) { return repeat(edit memo, here, run, visit) }
+  @explore(edit memo, here, open_before, first, visit)
+}
+
 simd fn Search.explore(
   edit self,
+  edit memo: Memo,
   here: Position,
   open_before: Columns,
   first: Size,
   visit: fn(Painting) -> Next,
 ) -> Next {
   end = @list_moves(here.open, open_before, first)
-  mark = @links.hidden_count
+  (hidden_count, logged) = (@links.hidden_count, memo.logged)
   var next = Next.go_on
   for at in first..end {
-    there = here.after_move(@waiting[at])
-    if lookahead.hides_every_day(there.open) { continue }
-    next = if there.open == 0 {
-      visit(there.painting)
-    } else {
-      @explore(there, here.open, end, visit)
-    }
-
+    next = @enter(edit memo, here.after_move(@waiting[at]), here.open, end, visit)
     if next is :stop { break }
   }
 
-  @links.restore(mark)
+  @links.restore(hidden_count)
+  if next is :go_on { memo.finish(here.open, logged) }
   next
+}
+
+// Reports the solutions that end as an earlier position's did.
+inline fn repeat(edit memo: Memo, here: Position, run: Run, visit: fn(Painting) -> Next) -> Next {
+  for number in run.start..run.end {
+    solution = here.painting.with_part_of(memo.solution(number), here.open)
+    if report(edit memo, solution, visit) is :stop { return :stop }
+  }
+
+  :go_on
+}
+
+inline fn report(edit memo: Memo, solution: Painting, visit: fn(Painting) -> Next) -> Next {
+  memo.add(solution)
+  visit(solution)
 }
 
 // Stacks up the moves that cover the lowest open column and aren't plainly dead ends, and returns

@@ -27,6 +27,11 @@ fn any_problem() -> Problem {
   Problem { placements, rows, start: Position.start(open) }
 }
 
+// A small memo often has to write over what it knew.
+fn any_memo() -> Memo {
+  Memo.new(sim.one_of([1, 7, 500]), sim.one_of([1, 4, 16, 512]))
+}
+
 fn Problem.search(self) -> Search { Search.new(@placements) }
 
 // A solution is compared as its squares for each piece, and then its bare squares.
@@ -34,10 +39,15 @@ fn Problem.described(self, solution: Painting) -> List<Squares> {
   solution.layout(@placements.size).map(squares => squares & @start.open) + [solution.bare()]
 }
 
-fn Problem.solutions_below(self, edit own: Search, prefixes: [Position]) -> List<List<Squares>> {
+fn Problem.solutions_below(
+  self,
+  edit own: Search,
+  edit memo: Memo,
+  prefixes: [Position],
+) -> List<List<Squares>> {
   var found = List<List<Squares>>()
   for prefix in prefixes {
-    own.each_solution(prefix, solution => {
+    own.each_solution(edit memo, prefix, solution => {
       found.push(@described(solution))
       :go_on
     })
@@ -55,30 +65,30 @@ fn Problem.plain_solutions(self) -> List<List<Squares>> {
 
 test "it finds each of the plain version's solutions once" (_run: u8) {
   problem = any_problem()
-  var own = problem.search()
-  expect problem.solutions_below(edit own, [problem.start]) == problem.plain_solutions()
+  var own = problem.search(), memo = any_memo()
+  expect problem.solutions_below(edit own, edit memo, [problem.start]) == problem.plain_solutions()
 }
 
 test "a search that's stopped reports no more, and spoils nothing for the next" (wanted: u8) {
   problem = any_problem()
   all = problem.plain_solutions()
-  var own = problem.search(), seen = 0
-  own.each_solution(problem.start, _ => {
+  var own = problem.search(), memo = any_memo(), seen = 0
+  own.each_solution(edit memo, problem.start, _ => {
     seen += 1
     if seen > wanted { :stop } else { :go_on }
   })
 
   expect seen == min(Int(wanted) + 1, all.size)
   expect own.links.hidden_count == 0
-  expect problem.solutions_below(edit own, [problem.start]) == all
+  expect problem.solutions_below(edit own, edit memo, [problem.start]) == all
 }
 
 test "each solution lies below exactly one prefix" (wanted: u8) {
   problem = any_problem()
   all = problem.plain_solutions()
-  var own = problem.search()
+  var own = problem.search(), memo = any_memo()
   cut = own.prefixes(problem.start, wanted)
-  expect problem.solutions_below(edit own, cut) == all
+  expect problem.solutions_below(edit own, edit memo, cut) == all
   expect cut.size >= min(Int(wanted), all.size)
 }
 

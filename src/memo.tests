@@ -1,0 +1,26 @@
+fn numbered(number: Int) -> Painting { Painting.blank().with_row(u64(number)) }
+
+test "solutions are recalled until the log writes over the first of them" {
+  var memo = Memo.new(16, 4)
+  memo.add(numbered(1))
+  for number in 2..=3 { memo.add(numbered(number)) }
+  expect memo.recall(0b101) is none
+
+  memo.finish(0b101, 1)
+  for number in 4..=5 { memo.add(numbered(number)) }
+  expect memo.recall(0b101) == Run { start: 1, end: 3 }
+  expect (memo.solution(1), memo.solution(2)) == (numbered(2), numbered(3))
+
+  memo.add(numbered(6))
+  expect memo.recall(0b101) is none
+}
+
+test "a dead end is recalled until another position takes its slot" {
+  var memo = Memo.new(1, 1)
+  memo.finish(0b101, 0)
+  for number in 1..=3 { memo.add(numbered(number)) }
+  expect memo.recall(0b101) == Run { start: 0, end: 0 } and memo.recall(0b110) is none
+
+  memo.finish(0b110, 3)
+  expect memo.recall(0b101) is none
+}

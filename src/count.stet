@@ -1,14 +1,13 @@
 // Counts every solution of a puzzle, on several threads.
 //
 // The top of the search is cut into numbered prefixes. Each thread has its own links and its own
-// tally, and keeps claiming the next number until there are none left. Then it hands its tally in.
-// Sums don't depend on their order, so it doesn't matter which thread got which prefix.
+// census, and keeps claiming the next number until there are none left. Then it hands its census
+// in. Sums don't depend on their order, so it doesn't matter which thread got which prefix.
 import cores
-import ./board
+import ./census { Census }
 import ./memo { Memo }
 import ./puzzle { Puzzle }
 import ./search { Position, Search }
-import ./tally { Tally }
 
 // The runtime can start no more than this.
 pub type ThreadCount = Int where 1 <= it <= 256
@@ -24,12 +23,12 @@ const memo_solutions = 4096
 // All that the threads share.
 locked port Work = Ledger { claim_next, hand_in, total }
 
-type Ledger { prefix_count: Size, claimed: Size = 0, tally: Tally = Tally.new() }
+type Ledger { prefix_count: Size, claimed: Size = 0, census: Census = Census.new() }
 
 // Returns the number of a prefix that nobody has had yet, or none if they've all been claimed.
 fn Ledger.claim_next(edit self) -> Size? {
   // The numbers go out in order, with none skipped or repeated.
-  claim @prefix_count == old @prefix_count and @tally == old @tally
+  claim @prefix_count == old @prefix_count and @census == old @census
   claim if old @claimed < @prefix_count {
     result == old @claimed and @claimed == old @claimed + 1
   } else {
@@ -41,29 +40,29 @@ fn Ledger.claim_next(edit self) -> Size? {
   @claimed - 1
 }
 
-fn Ledger.hand_in(edit self, part: Tally) {
+fn Ledger.hand_in(edit self, part: Census) {
   claim @prefix_count == old @prefix_count and @claimed == old @claimed
 
-  @tally.add(part)
+  @census.add(part)
 }
 
-fn Ledger.total(self) -> Tally { @tally }
+fn Ledger.total(self) -> Census { @census }
 
-pub fn every_solution(problem: Puzzle, threads: ThreadCount) -> Tally {
+pub fn every_solution(problem: Puzzle, threads: ThreadCount) -> Census {
   prefixes = problem.search.prefixes(problem.start(), prefixes_per_thread * threads)
   share_out(problem, prefixes, threads)
 }
 
-fn share_out(problem: Puzzle, prefixes: [Position], threads: ThreadCount) -> Tally {
+fn share_out(problem: Puzzle, prefixes: [Position], threads: ThreadCount) -> Census {
   with Work = Ledger { prefix_count: prefixes.size } {
     cores.each(threads, _ => {
-      var own_search = copy problem.search, own_tally = Tally.new()
+      var own_search = copy problem.search, own_census = Census.new()
       var own_memo = Memo.new(memo_entries, memo_solutions)
       while Work.claim_next() is some(number) {
-        exhaust(edit own_search, edit own_memo, prefixes[number], edit own_tally)
+        exhaust(edit own_search, edit own_memo, prefixes[number], edit own_census)
       }
 
-      Work.hand_in(own_tally)
+      Work.hand_in(own_census)
     })
 
     Work.total()
@@ -71,12 +70,16 @@ fn share_out(problem: Puzzle, prefixes: [Position], threads: ThreadCount) -> Tal
 }
 
 // The inner search, where nearly all of the time goes.
-fn exhaust(edit own_search: Search, edit own_memo: Memo, prefix: Position, edit own_tally: Tally) {
+fn exhaust(
+  edit own_search: Search,
+  edit own_memo: Memo,
+  prefix: Position,
+  edit own_census: Census,
+) {
   claim never allocates
 
   own_search.each_solution(edit own_memo, prefix, solution => {
-    (month, day) = board.showing(solution.bare())
-    own_tally.record(month, day)
+    own_census.record(solution)
     :go_on
   })
 }

@@ -2,6 +2,7 @@ import ./calendar { Date }
 import ./plain
 import ./samples
 import ./shape { Shape }
+import ./tally { Tally }
 
 fn plain_counts(pieces: [Shape]) -> List<Int> {
   plain.solution_counts(pieces, calendar.dates().map(date => (date.month, date.day)))
@@ -15,7 +16,7 @@ test "every date's count is the plain search's, on any number of threads" {
   problem = Puzzle.new(samples.large_pieces())
   expected = plain_counts(problem.pieces)
   for threads in [1, 2, 3, 16] {
-    expect counts_of(every_solution(problem, threads)) == expected
+    expect counts_of(every_solution(problem, threads).tally) == expected
   }
 }
 
@@ -25,9 +26,9 @@ const bar_drawings = "####### ####### ####### ####### ###### ##### ##"
 test "the counts are the same in whatever order the threads claim and hand in" {
   problem = Puzzle.new(bar_drawings.words().map(drawing => samples.drawn(drawing)))
   prefixes = problem.search.prefixes(problem.start(), 4)
-  found = simulate(only: [], () => share_out(problem, prefixes, 3))
+  found = simulate(only: [], () => share_out(problem, prefixes, 3)).tally
   expect prefixes.size >= 4 and found.total() > 0
-  expect found == share_out(problem, [problem.start()], 1)
+  expect found == share_out(problem, [problem.start()], 1).tally
 }
 
 test "there are plenty of prefixes for the most threads" {
@@ -37,12 +38,12 @@ test "there are plenty of prefixes for the most threads" {
 
 test "the classic puzzle has its published 24,405 solutions, and October 6 has the fewest" {
   set_time_limit(120s)
-  found = every_solution(Puzzle.new(samples.classic_pieces()), 4)
+  found = every_solution(Puzzle.new(samples.classic_pieces()), 4).tally
   expect found.total() == 24_405
   expect found.cruellest() == Date { month: 10, day: 6 }
   expect found.solutions_on(found.cruellest()) == 7
 }
 
 test "pieces that can't cover the board have no solutions" {
-  expect every_solution(Puzzle.new([samples.drawn("##")]), 2).total() == 0
+  expect every_solution(Puzzle.new([samples.drawn("##")]), 2).tally.total() == 0
 }

@@ -22,11 +22,11 @@ fn main() -> u8 {
   threads = options.threads else cores.count()
   cores.at_most(threads)
 
-  chosen = design.first_survivor(seed, options.tries) else return io.report(
+  chosen = design.first_survivor(seed, options.tries, threads) else return io.report(
     1,
     "calendar-puzzle: with seed {seed} and --tries {options.tries}, every set missed a date",
   )
 
-  Console.print(report.of(seed, chosen, count.every_solution(chosen.puzzle, threads)).trim_end())
+  Console.print(report.of(seed, chosen).trim_end())
   0
 }

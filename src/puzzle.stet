@@ -27,14 +27,16 @@ pub fn Puzzle.solve(self, date: Date) -> Layout? {
   claim if result is some(layout) { is_solution(@placements, date, layout) }
 
   layout = try preference.choose(@placements, @solutions(date, Int.max_value()))
-  if not is_solution(@placements, date, layout) { panic("the search found a wrong solution") }
+  @check(date, layout)
   layout
 }
 
-// One solution is enough to tell, which is far quicker to find than all of them.
-pub fn Puzzle.can_expose(self, date: Date) -> Bool {
-  @solutions(date, 1).any(layout => is_solution(@placements, date, layout))
+pub fn Puzzle.check(self, date: Date, layout: [Squares]) {
+  if not is_solution(@placements, date, layout) { panic("the search found a wrong solution") }
 }
+
+// One solution is enough to tell, which is far quicker to find than all of them.
+pub fn Puzzle.can_expose(self, date: Date) -> Bool { not @solutions(date, 1).is_empty() }
 
 fn Puzzle.solutions(self, date: Date, wanted: Int) -> List<Layout> {
   start = @start().after(columns.markers | board.exposed_on(date))

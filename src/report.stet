@@ -1,9 +1,9 @@
 // What the command prints for a finished design. Nothing in it depends on the number of threads.
 import ./design { Design }
 import ./picture
-import ./tally { Tally }
 
-pub fn of(seed: u64, chosen: Design, solutions: Tally) -> Text {
+pub fn of(seed: u64, chosen: Design) -> Text {
+  solutions = chosen.census.tally
   cruellest = solutions.cruellest()
   fewest = solutions.solutions_on(cruellest)
   layout = chosen.puzzle.solve(cruellest) else panic("a design exposes every date")

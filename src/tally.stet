@@ -1,7 +1,7 @@
 // How many solutions each date has.
 import ./calendar { Date, Day, Month }
 
-const slot_count = 12 * 31
+pub const slot_count = 12 * 31
 
 // There's a count for every month and day that the board can show. Those that aren't dates, such as
 // February 30, are never read.
@@ -50,7 +50,7 @@ pub fn Tally.cruellest(self) -> Date {
   worst
 }
 
-fn slot(month: Month, day: Day) -> Int { (month - 1) * 31 + day - 1 }
+pub fn slot(month: Month, day: Day) -> Int { (month - 1) * 31 + day - 1 }
 
 spec fn is_earlier(a: Date, b: Date) -> Bool {
   a.month < b.month or (a.month == b.month and a.day < b.day)

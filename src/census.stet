@@ -1,0 +1,32 @@
+// What a count finds: how many solutions each date has, and one of them as evidence.
+import ./board
+import ./calendar { Date }
+import ./painting { Painting }
+import ./tally { Tally, slot, slot_count }
+
+// Which solution becomes a date's example depends on the threads, so examples are never printed.
+pub type Census { pub readonly tally: Tally, examples: [Painting; slot_count] }
+
+Census is Equal
+
+pub fn Census.new() -> Census {
+  Census { tally: Tally.new(), examples: [Painting.blank(); slot_count] }
+}
+
+pub inline fn Census.record(edit self, solution: Painting) {
+  (month, day) = board.showing(solution.bare())
+  @tally.record(month, day)
+  @examples[slot(month, day)] = solution
+}
+
+pub fn Census.add(edit self, other: Census) {
+  @tally.add(other.tally)
+  for at, example in other.examples {
+    if example != Painting.blank() { @examples[at] = example }
+  }
+}
+
+// Returns none if the date has no solution.
+pub fn Census.example(self, date: Date) -> Painting? {
+  if @tally.solutions_on(date) == 0 { none } else { @examples[slot(date.month, date.day)] }
+}

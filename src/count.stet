@@ -5,7 +5,7 @@
 // in. Sums don't depend on their order, so it doesn't matter which thread got which prefix.
 import cores
 import ./census { Census }
-import ./memo { Memo }
+import ./memo { Memo, Room }
 import ./puzzle { Puzzle }
 import ./search { Position, Search }
 
@@ -17,8 +17,7 @@ pub type ThreadCount = Int where 1 <= it <= 256
 const prefixes_per_thread = 64
 
 // The size of each thread's memo.
-const memo_entries = 8192
-const memo_solutions = 4096
+const memo_room = Room { dead_ends: 16_384, entries: 2048, solutions: 4096 }
 
 // All that the threads share.
 locked port Work = Ledger { claim_next, hand_in, total }
@@ -57,7 +56,7 @@ fn share_out(problem: Puzzle, prefixes: [Position], threads: ThreadCount) -> Cen
   with Work = Ledger { prefix_count: prefixes.size } {
     cores.each(threads, _ => {
       var own_search = copy problem.search, own_census = Census.new()
-      var own_memo = Memo.new(memo_entries, memo_solutions)
+      var own_memo = Memo.new(memo_room)
       while Work.claim_next() is some(number) {
         exhaust(edit own_search, edit own_memo, prefixes[number], edit own_census)
       }

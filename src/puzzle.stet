@@ -2,11 +2,14 @@
 import ./board { Squares }
 import ./calendar { Date }
 import ./columns
-import ./memo { Memo }
+import ./memo { Memo, Room }
 import ./painting { Layout }
 import ./preference
 import ./search { Position, Search }
 import ./shape { Shape }
+
+// A search for one date meets only a few thousand positions, and nearly all are dead ends.
+const memo_room = Room { dead_ends: 1024, entries: 1, solutions: 1 }
 
 pub type Puzzle {
   pub readonly pieces: List<Shape>,
@@ -40,7 +43,7 @@ pub fn Puzzle.can_expose(self, date: Date) -> Bool { not @solutions(date, 1).is_
 
 fn Puzzle.solutions(self, date: Date, wanted: Int) -> List<Layout> {
   start = @start().after(columns.markers | board.exposed_on(date))
-  var own_search = copy @search, memo = Memo.new(512, 16), found = List<Layout>()
+  var own_search = copy @search, memo = Memo.new(memo_room), found = List<Layout>()
   own_search.each_solution(edit memo, start, solution => {
     found.push(solution.layout(@pieces.size))
     if found.size < wanted { :go_on } else { :stop }

@@ -49,8 +49,6 @@ pub simd fn Search.each_solution(
   prefix: Position,
   visit: fn(Painting) -> Next,
 ) {
-  claim never allocates
-
   _ = @enter(edit memo, prefix, ~u64(0), 0, visit)
 }
 

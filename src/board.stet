@@ -25,7 +25,8 @@ pub type Squares = u64
 
 pub const bit_count = 45
 
-const square_bits: List<Squares> = List.filled_by(square_count, square => bit_of(cell_of(square)))
+pub const square_bits: List<Squares> =
+  List.filled_by(square_count, square => bit_of(cell_of(square)))
 
 pub const month_squares = range_of(0, first_day_square)
 pub const day_squares = range_of(first_day_square, square_count)

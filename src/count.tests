@@ -1,4 +1,6 @@
+import random
 import ./calendar { Date }
+import ./invent
 import ./plain
 import ./samples
 import ./shape { Shape }
@@ -18,6 +20,14 @@ test "every date's count is the plain search's, on any number of threads" {
   for threads in [1, 2, 3, 16] {
     expect counts_of(every_solution(problem, threads).tally) == expected
   }
+}
+
+test "invented pieces get the plain search's count too" (seed: u64, date: Date) {
+  set_time_limit(120s)
+  var rng = random.new(seed)
+  pieces = invent.pieces(edit rng)
+  found = every_solution(Puzzle.new(pieces), 2).tally
+  expect plain.solution_counts(pieces, [(date.month, date.day)]) == [found.solutions_on(date)]
 }
 
 // Straight bars fit in few places, which keeps a run short enough to try many orders.

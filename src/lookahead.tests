@@ -11,18 +11,36 @@ fn plain_stranded(placements: [List<Squares>], open: Columns) -> Squares {
   left
 }
 
-test "it strands just the squares that no fitting placement covers" (seed: u64) {
+// Closes the columns one by one, from a full board to an empty one.
+fn each_position(edit rng: random.Rng, piece_count: Size, check: fn(Columns)) {
+  var open = columns.all(piece_count)
+  while open != 0 {
+    check(open)
+    open &= ~(u64(1)
+      << if rng.below(4) == 0 { open.trailing_zeros() } else { rng.below(open.bit_width()) })
+  }
+}
+
+test "it strands just the window's squares that no fitting placement covers" (seed: u64) {
   var rng = random.new(seed)
-  pieces = if seed % 4 == 0 { samples.large_pieces() } else { invent.pieces(edit rng) }
+  pieces = if seed % 4 == 0 { [samples.drawn("######")] } else { invent.pieces(edit rng) }
   placements = pieces.map(piece => piece.placements())
   lookahead = Lookahead.new(placements)
+  each_position(edit rng, pieces.size, open => {
+    window = window_for(open)
+    seen = u64(0xffff_ffff) << window
+    above = board.all_squares & (~u64(0) <<% (window + window_size))
+    expect lookahead.stranded(open, window) == plain_stranded(placements, open | above) & seen
+  })
+}
 
-  // Close the columns one by one, from a full board to an empty one.
-  var open = columns.all(pieces.size)
-  while open != 0 {
-    expect lookahead.stranded(open) == plain_stranded(placements, open)
-    open &= ~(u64(1) << rng.below(open.bit_width()))
-  }
+test "pieces that are too large for it strand no square that they can cover" (seed: u64) {
+  var rng = random.new(seed)
+  placements = samples.large_pieces().map(piece => piece.placements())
+  lookahead = Lookahead.new(placements)
+  each_position(edit rng, placements.size, open => {
+    expect lookahead.stranded(open, window_for(open)) & ~plain_stranded(placements, open) == 0
+  })
 }
 
 test "each unused marker takes one square of its own kind" {

@@ -1,4 +1,5 @@
 // The search, which fills the board from its lowest bit up with the rows that the links offer.
+import cpu/simd512
 import ./board { Squares }
 import ./columns { max_pieces }
 import ./links { Columns, Links, Row }
@@ -97,6 +98,7 @@ simd fn Search.explore(
   first: Size,
   visit: fn(Painting) -> Next,
 ) -> Next {
+  simd512.enable()  // It combines three vectors in one instruction.
   end = @list_moves(here.open, open_before, first)
   (hidden_count, logged) = (@links.hidden_count, memo.logged)
   var next = Next.go_on
@@ -135,10 +137,11 @@ inline fn Search.list_moves(edit self, open: Columns, open_before: Columns, firs
     fitting_end += Int(fits)
   })
 
+  window = lookahead.window_for(open)
   var end = first
   for at in first..fitting_end {
     row = @waiting[at].row
-    stranded = @lookahead.stranded(open ^ row)
+    stranded = @lookahead.stranded(open ^ row, window)
     @waiting[end] = Move { row, stranded }
     end += Int(lookahead.markers_suffice(open ^ row, stranded))
   }

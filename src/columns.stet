@@ -21,19 +21,18 @@ pub fn all(piece_count: Size) -> Columns {
   board.all_squares | markers | (((u64(1) << piece_count) - 1) << first_piece)
 }
 
-// Returns a row for each placement of a piece or a marker.
-pub fn rows(placements: [List<Squares>]) -> List<Row> {
-  var found = List<Row>()
-  for index, ways in placements {
-    for squares in ways { found.push((u64(1) << (first_piece + index)) | squares) }
-  }
+// Returns, for each piece, a row for each of its placements.
+pub fn rows(placements: [List<Squares>]) -> List<List<Row>> {
+  List.filled_by(placements.size, piece => {
+    placements[piece].map(squares => (u64(1) << (first_piece + piece)) | squares)
+  })
+}
 
-  for month in 1..=12 {
-    found.push(month_marker | board.only(board.month_square(month)))
-  }
-
-  for day in 1..=31 { found.push(day_marker | board.only(board.day_square(day))) }
-  found
+// Returns the row that puts a marker on the lowest open square. Each square has just one, which is
+// quicker to work out than to keep in the links.
+pub inline fn marker_row(open: Columns) -> Row {
+  square = open & (0 -% open)
+  square | if square & board.day_squares != 0 { day_marker } else { month_marker }
 }
 
 // Returns the pieces among these columns, with bit i for piece i.

@@ -1,11 +1,13 @@
 // Knuth's dancing links, for finding every way to choose rows so that each column is covered once.
 //
 // Each column is a circular list of rows. A search unlinks the rows that clash with its choices on
-// its way down, and links them back in on its way up. Two things make that cheaper than in Knuth's
-// paper:
+// its way down, and links them back in on its way up. Three things make that cheaper than in
+// Knuth's paper:
 // - The search always covers the lowest open column next, so a row can only ever be chosen for its
-//   own lowest column. It has one node, in that list, and a mask for the rest of its columns.
-// - A row is unlinked when the search next reads its list, and not as soon as it clashes. Most
+//   own lowest column. It's in just that list, with a mask for the rest of its columns.
+// - A node holds a *bundle* of up to eight rows, such as all of one piece's, which are tested at
+//   once. It's unlinked when all of them clash.
+// - A node is unlinked when the search next reads its list, and not as soon as it clashes. Most
 //   branches die before they've read more than a few lists.
 
 // A set of columns, with one bit for each.
@@ -14,61 +16,77 @@ pub type Columns = u64
 // A row is given as the columns that it covers.
 pub type Row = Columns
 
-// Node c is the head of column c, and each row has a node after those. Eight pieces have at most
-// about 1,700 placements.
-const column_count = 64
-const node_capacity = 2048
-pub const max_rows = node_capacity - column_count
+// Some of a column's rows, with bit 8 * b + k for row k of its bundle b.
+pub type Choices = u64
 
-type Node = u16 where it < node_capacity
+pub const column_count = 63
+pub const bundle_size = 8
+pub const bundles_per_column = 8
+
+// This fills a bundle's spare places. It never fits, because there's no such column.
+const no_row: Row = 1 << column_count
+
+// Node 8 * c + b is bundle b of column c, and the columns' heads come after those.
+const first_head = (column_count + 1) * bundles_per_column
+const node_count = first_head + column_count + 1
+
+type Node = u16 where it < node_count
 
 pub type Links {
-  rows: [Row; node_capacity],
-  up: [Node; node_capacity],
-  down: [Node; node_capacity],
-  hidden: [Node; node_capacity],  // the nodes that are unlinked, in the order that they went
+  bundles: [[Row; bundle_size]; first_head],
+  up: [Node; node_count],
+  down: [Node; node_count],
+  hidden: [Node; node_count],  // the nodes that are unlinked, in the order that they went
   pub readonly hidden_count: Size = 0,
 }
 
-pub fn Links.new(rows: [Row]) -> Links {
-  require rows.size <= max_rows, every row in rows { row != 0 }
+// A group's rows that have the same lowest column make a bundle, so there can be eight of those.
+pub fn Links.new(groups: [List<Row>]) -> Links {
+  require groups.size <= bundles_per_column
 
   var links = Links {
-    rows: [0; node_capacity],
-    up: [0; node_capacity],
-    down: [0; node_capacity],
-    hidden: [0; node_capacity],
+    bundles: [[no_row; bundle_size]; first_head],
+    up: [0; node_count],
+    down: [0; node_count],
+    hidden: [0; node_count],
   }
 
-  for head in 0..column_count { links.join(Node(head), Node(head)) }
-  for index, row in rows {
-    node = Node(column_count + index)
-    head = Node(row.trailing_zeros())
-    links.rows[node] = row
-    links.join(links.up[head], node)
-    links.join(node, head)
+  for head in first_head..node_count { links.join(Node(head), Node(head)) }
+  for group, rows in groups {
+    var sizes = [0; column_count]
+    for row in rows {
+      column = row.trailing_zeros()
+      (node, head) = (Node(column * bundles_per_column + group), Node(first_head + column))
+      if sizes[column] == 0 {
+        links.join(links.up[head], node)
+        links.join(node, head)
+      }
+
+      links.bundles[node][sizes[column]] = row
+      sizes[column] += 1
+    }
   }
 
   links
 }
 
-// Walks the list of the lowest open column, and tells `offer` of each row and whether it fits.
+// Walks the list of the lowest open column, and returns the rows that fit.
 //
-// `open_before` is what was open before the latest choice. Rows that didn't fit even then are
+// `open_before` is what was open before the latest choice. Bundles that didn't fit even then are
 // unlinked, so the alternatives to that choice don't meet them. They're to be restored when the
 // search has tried the last of those.
-pub inline fn Links.sift(edit self, open: Columns, open_before: Columns, offer: fn(Row, Bool)) {
+pub inline fn Links.sift(edit self, open: Columns, open_before: Columns) -> Choices {
   require open != 0
 
-  // Whether a row clashes can't be predicted, so every row takes the same steps. It's joined to the
-  // last one that was kept, and if it isn't kept itself, the next row takes its place there.
-  head = Node(open.trailing_zeros())
-  var kept = head, at = @down[head], hidden_count = @hidden_count
-  while at != head {
-    (row, next) = (@rows[at], @down[at])
-    offer(row, row & ~open == 0)
+  // Whether a bundle clashes can't be predicted, so each takes the same steps. It's joined to the
+  // last one that was kept, and if it isn't kept itself, the next one takes its place there.
+  head = Node(first_head + open.trailing_zeros())
+  var kept = head, at = @down[head], hidden_count = @hidden_count, fitting: Choices = 0
+  while at < first_head {
+    (bundle, next) = (@bundles[at], @down[at])
+    fitting |= u64(rows_within(bundle, open)) << ((Int(at) * bundle_size) % 64)
 
-    clashes = row & ~open_before != 0
+    clashes = rows_within(bundle, open_before) == 0
     @join(kept, at)
     @hidden[hidden_count] = at
     hidden_count += Int(clashes)
@@ -78,10 +96,19 @@ pub inline fn Links.sift(edit self, open: Columns, open_before: Columns, offer: 
 
   @join(kept, head)
   @hidden_count = hidden_count
+  fitting
 }
 
-// Links rows back in until only `mark` of them are hidden. A node remembers its neighbors from when
-// it was unlinked, so they have to go back in the opposite order.
+// Returns the first of the rows that `sift` found with these columns open.
+pub inline fn Links.first_row(self, open: Columns, choices: Choices) -> Row {
+  require open != 0, choices != 0
+
+  place = open.trailing_zeros() * bundles_per_column * bundle_size + choices.trailing_zeros()
+  @bundles[place / bundle_size][place % bundle_size]
+}
+
+// Links nodes back in until only `mark` of them are hidden. A node remembers its neighbors from
+// when it was unlinked, so they have to go back in the opposite order.
 pub inline fn Links.restore(edit self, mark: Size) {
   for node in reverse @hidden[mark..@hidden_count] {
     (above, below) = (@up[node], @down[node])
@@ -95,4 +122,13 @@ pub inline fn Links.restore(edit self, mark: Size) {
 inline fn Links.join(edit self, above: Node, below: Node) {
   @down[above] = below
   @up[below] = above
+}
+
+inline fn rows_within(bundle: [Row; bundle_size], open: Columns) -> u8 {
+  var found: u8 = 0
+  for k in 0..bundle_size {
+    found |= if bundle[k] & ~open == 0 { u8(1) << k } else { 0 }
+  }
+
+  found
 }

@@ -4,8 +4,8 @@ import ./samples
 
 fn plain_stranded(placements: [List<Squares>], open: Columns) -> Squares {
   var left = open & board.all_squares
-  for row in columns.rows(placements) {
-    if row & open == row and row & columns.markers == 0 { left &= ~row }
+  for row in columns.rows(placements).flatten() {
+    if row & open == row { left &= ~row }
   }
 
   left

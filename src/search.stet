@@ -3,7 +3,7 @@ import cpu/simd512
 import ./board { Squares }
 import ./columns { max_pieces }
 import ./links { Columns, Links, Row }
-import ./lookahead { Lookahead }
+import ./lookahead { Lookahead, Window }
 import ./memo { Memo, Run }
 import ./painting { Painting }
 
@@ -98,7 +98,7 @@ simd fn Search.explore(
   first: Size,
   visit: fn(Painting) -> Next,
 ) -> Next {
-  simd512.enable()  // It combines three vectors in one instruction.
+  simd512.enable()  // It tests a whole bundle, or combines three vectors, in one instruction.
   end = @list_moves(here.open, open_before, first)
   (hidden_count, logged) = (@links.hidden_count, memo.logged)
   var next = Next.go_on
@@ -128,23 +128,23 @@ inline fn report(edit memo: Memo, solution: Painting, visit: fn(Painting) -> Nex
 }
 
 // Stacks up the moves that cover the lowest open column and aren't plainly dead ends, and returns
-// where they end. Each is written whether or not it's kept, which saves a branch that's hard to
-// predict.
+// where they end.
 inline fn Search.list_moves(edit self, open: Columns, open_before: Columns, first: Size) -> Size {
-  var fitting_end = first
-  @links.sift(open, open_before, (row, fits) => {
-    @waiting[fitting_end].row = row
-    fitting_end += Int(fits)
-  })
-
   window = lookahead.window_for(open)
-  var end = first
-  for at in first..fitting_end {
-    row = @waiting[at].row
-    stranded = @lookahead.stranded(open ^ row, window)
-    @waiting[end] = Move { row, stranded }
-    end += Int(lookahead.markers_suffice(open ^ row, stranded))
+  var fitting = @links.sift(open, open_before), end = first
+  while fitting != 0 {
+    end = @offer(open, @links.first_row(open, fitting), window, end)
+    fitting &= fitting - 1
   }
 
-  end
+  marker_row = columns.marker_row(open)
+  if marker_row & ~open == 0 { @offer(open, marker_row, window, end) } else { end }
+}
+
+// Puts the move on the stack at `end`, and returns the new end. It's written whether or not it's
+// kept, which saves a branch that's hard to predict.
+inline fn Search.offer(edit self, open: Columns, row: Row, window: Window, end: Size) -> Size {
+  stranded = @lookahead.stranded(open ^ row, window)
+  @waiting[end] = Move { row, stranded }
+  end + Int(lookahead.markers_suffice(open ^ row, stranded))
 }

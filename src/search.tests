@@ -23,7 +23,11 @@ fn any_problem() -> Problem {
   }
 
   open = columns.all(placements.size) & ~(board.all_squares & ~part)
-  rows = columns.rows(placements).filter(row => row & ~open == 0)
+  marker_rows = List.filled_by(board.square_count, square => {
+    board.only(square) | if square < 12 { columns.month_marker } else { columns.day_marker }
+  })
+
+  rows = (columns.rows(placements).flatten() + marker_rows).filter(row => row & ~open == 0)
   Problem { placements, rows, start: Position.start(open) }
 }
 

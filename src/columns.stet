@@ -9,10 +9,13 @@ import ./links { Columns, Row }
 
 pub const max_pieces = 8
 
-pub const month_marker: Columns = 1 << board.bit_count
-pub const day_marker: Columns = month_marker << 1
+// Each marker's column is a spare bit just above its squares. So a search that has covered every
+// day, and left none bare, comes to the day marker's empty list and turns back.
+pub const day_marker: Columns = 1 << board.day_squares.bit_width()
+pub const month_marker: Columns = 1 << board.month_squares.bit_width()
 pub const markers = month_marker | day_marker
-const first_piece = board.bit_count + 2
+
+const first_piece = 64 - max_pieces
 
 // Returns the columns of a puzzle that has this many pieces.
 pub fn all(piece_count: Size) -> Columns {
@@ -28,12 +31,25 @@ pub fn rows(placements: [List<Squares>]) -> List<List<Row>> {
   })
 }
 
-// Returns the row that puts a marker on the lowest open square. Each square has just one, which is
-// quicker to work out than to keep in the links.
-pub inline fn marker_row(open: Columns) -> Row {
-  square = open & (0 -% open)
-  square | if square & board.day_squares != 0 { day_marker } else { month_marker }
+// Returns the row that puts a marker on the lowest open column, or none if no marker can go there.
+// A square has just one such row, which is quicker to work out than to keep in the links.
+pub inline fn marker_row(open: Columns) -> Row? {
+  square = open & board.all_squares & (0 -% open)
+  marker = markers_for(square) & open
+  if marker != 0 { square | marker } else { none }
 }
+
+// Returns the markers that it takes to leave these squares bare.
+pub inline fn markers_for(squares: Squares) -> Columns { less_lowest(squares) & markers }
+
+// Says whether the open markers can take all of these squares.
+pub inline fn markers_suffice(open: Columns, squares: Squares) -> Bool {
+  less_lowest(squares) & (squares | (markers & ~open)) == 0
+}
+
+// Takes 1 from the days and 1 from the months, with each marker's bit there to be borrowed. So a
+// marker stays if any of its squares is given, and so do all of those squares but the lowest.
+inline fn less_lowest(squares: Squares) -> u64 { (squares | markers) - (1 | (day_marker << 1)) }
 
 // Returns the pieces among these columns, with bit i for piece i.
 pub fn pieces_in(columns: Columns) -> u8 { u8(columns >> first_piece) }

@@ -19,16 +19,17 @@ pub type Row = Columns
 // Some of a column's rows, with bit 8 * b + k for row k of its bundle b.
 pub type Choices = u64
 
-pub const column_count = 63
+pub const column_count = 64
 pub const bundle_size = 8
 pub const bundles_per_column = 8
 
-// This fills a bundle's spare places. It never fits, because there's no such column.
-const no_row: Row = 1 << column_count
+// This fills a bundle's spare places. It never fits, because a problem has to leave a column
+// unused.
+const no_row: Row = ~u64(0)
 
 // Node 8 * c + b is bundle b of column c, and the columns' heads come after those.
-const first_head = (column_count + 1) * bundles_per_column
-const node_count = first_head + column_count + 1
+const first_head = column_count * bundles_per_column
+const node_count = first_head + column_count
 
 type Node = u16 where it < node_count
 
@@ -76,7 +77,7 @@ pub fn Links.new(groups: [List<Row>]) -> Links {
 // unlinked, so the alternatives to that choice don't meet them. They're to be restored when the
 // search has tried the last of those.
 pub inline fn Links.sift(edit self, open: Columns, open_before: Columns) -> Choices {
-  require open != 0
+  require open != 0, open != no_row
 
   // Whether a bundle clashes can't be predicted, so each takes the same steps. It's joined to the
   // last one that was kept, and if it isn't kept itself, the next one takes its place there.

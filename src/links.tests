@@ -94,7 +94,7 @@ test "the most columns, the deepest solution and wide rows" {
   var rows = List.filled_by(column_count, column => u64(1) << column)
   rows.extend([0xff, 0xff << (column_count - 8)])
   var links = links_of(rows)
-  expect links.solutions(~no_row).map(solution => solution.size).sorted() == [49, 56, 56, 63]
+  expect links.solutions(~u64(1 << 30)).map(solution => solution.size).sorted() == [49, 56, 56, 63]
 }
 
 test "the most rows in a column, which can all be hidden at once" {

@@ -3,8 +3,8 @@
 // Knuth's search turns back when a column has no rows left, which it can tell because it keeps
 // every column's size. This finds all of those squares at once by shifting masks, with a vector
 // lane for each way that a piece can lie.
-import ./board { Squares, day_squares, month_squares }
-import ./columns { day_marker, max_pieces, month_marker }
+import ./board { Squares }
+import ./columns { max_pieces }
 import ./links { Columns }
 
 pub const max_orientations = 8
@@ -71,27 +71,7 @@ pub inline fn Lookahead.stranded(self, open: Columns, window: Window) -> Squares
 
   var by_any: u32 = 0
   for k in 0..max_orientations { by_any |= reached[k] }
-  u64(~(closed | by_any)) << window
-}
-
-// Says whether the markers that are still unused can take all of these squares.
-pub inline fn markers_suffice(open: Columns, stranded: Squares) -> Bool {
-  months = (stranded & month_squares).count_ones()
-  days = (stranded & day_squares).count_ones()
-  (months <= Int(open & month_marker != 0)) & (days <= Int(open & day_marker != 0))
-}
-
-// Returns these squares together with the markers that take them.
-pub inline fn with_markers(stranded: Squares) -> Columns {
-  stranded
-    | (month_marker * u64(Int(stranded & month_squares != 0)))
-    | (day_marker * u64(Int(stranded & day_squares != 0)))
-}
-
-// Says whether every day is covered though none is bare yet. The months come last in the search, so
-// they need no such test.
-pub inline fn hides_every_day(open: Columns) -> Bool {
-  open & (day_marker | day_squares) == day_marker
+  (u64(~(closed | by_any)) << window) & board.all_squares
 }
 
 fn stencil_of(placements: [Squares]) -> Stencil {

@@ -42,13 +42,3 @@ test "pieces that are too large for it strand no square that they can cover" (se
     expect lookahead.stranded(open, window_for(open)) & ~plain_stranded(placements, open) == 0
   })
 }
-
-test "each unused marker takes one square of its own kind" {
-  (month, day) = (board.only(3), board.only(20))
-  expect markers_suffice(0, 0) and markers_suffice(columns.markers, month | day)
-  expect not markers_suffice(day_marker, month) and not markers_suffice(month_marker, day)
-  expect not markers_suffice(columns.markers, month | board.only(4))
-  expect not markers_suffice(columns.markers, day | board.only(21))
-  expect with_markers(0) == 0 and with_markers(day) == day | day_marker
-  expect with_markers(month | day) == month | day | columns.markers
-}

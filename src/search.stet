@@ -30,7 +30,7 @@ pub inline fn Position.after(self, row: Row) -> Position {
 }
 
 inline fn Position.after_move(self, move: Move) -> Position {
-  @after(move.row).after(lookahead.with_markers(move.stranded))
+  @after(move.row).after(move.stranded | columns.markers_for(move.stranded))
 }
 
 // `placements` lists everywhere that each piece can lie.
@@ -85,7 +85,6 @@ inline fn Search.enter(
   visit: fn(Painting) -> Next,
 ) -> Next {
   if here.open == 0 { return report(edit memo, here.painting, visit) }
-  if lookahead.hides_every_day(here.open) { return :go_on }
   if memo.recall(here.open) is some(run) { return repeat(edit memo, here, run, visit) }
   @explore(edit memo, here, open_before, first, visit)
 }
@@ -137,8 +136,7 @@ inline fn Search.list_moves(edit self, open: Columns, open_before: Columns, firs
     fitting &= fitting - 1
   }
 
-  marker_row = columns.marker_row(open)
-  if marker_row & ~open == 0 { @offer(open, marker_row, window, end) } else { end }
+  if columns.marker_row(open) is some(row) { @offer(open, row, window, end) } else { end }
 }
 
 // Puts the move on the stack at `end`, and returns the new end. It's written whether or not it's
@@ -146,5 +144,5 @@ inline fn Search.list_moves(edit self, open: Columns, open_before: Columns, firs
 inline fn Search.offer(edit self, open: Columns, row: Row, window: Window, end: Size) -> Size {
   stranded = @lookahead.stranded(open ^ row, window)
   @waiting[end] = Move { row, stranded }
-  end + Int(lookahead.markers_suffice(open ^ row, stranded))
+  end + Int(columns.markers_suffice(open ^ row, stranded))
 }

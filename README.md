@@ -34,18 +34,18 @@ board and the pieces, and solves the cruellest day, which is the one with the fe
 | `--tries N` | How many sets to try, 1,000 by default. About one set in five works. |
 | `--threads N` | From 1 to 256, and one for each core by default. It never changes the output. |
 
-It exits with 1 if every set missed a date, and with 2 for a bad option. On four cores, half of the
-seeds from 0 to 199 took under 0.8 s. The slowest, seed 11 with 231,259 solutions, took 3.5 s, or
-12 s on one thread.
+It exits with 1 if every set missed a date, and with 2 for a bad option. On four cores, the seeds
+from 0 to 199 take about 3.3 s in all.
 
 ## How it works
 | File in src/ | What it has |
 |-|-|
 | calendar, board, shape | The dates, the squares, and the places where a piece fits |
-| links | Dancing links, and the cutting of a search into prefixes |
-| puzzle | The pieces as an exact cover problem, in which one search covers every date |
+| columns, links | The puzzle as an exact cover problem that covers every date, and dancing links |
+| search, lookahead, memo | The search and its prefixes, seeing dead ends early, and recalling endings |
+| painting, puzzle, preference | A solution, the rules that it keeps, and which one is printed |
 | invent, design | Growing pieces, and rejecting sets |
-| count, tally | The threads that claim prefixes, and the counts for each date |
+| count, census, tally | The threads that claim prefixes, and each date's count and example |
 | picture, report, main | The drawings and the command |
 
 ## What's proved
@@ -53,17 +53,19 @@ seeds from 0 to 199 took under 0.8 s. The slowest, seed 11 with 231,259 solution
 - The inner search, which exhausts a prefix and tallies its solutions, never allocates.
 - Prefix numbers are handed out in order, with none skipped or repeated.
 - Recording a solution adds one to its date and to no other, and adding two tallies loses nothing.
-- A set is kept only if the solver returns a solution for each of the 366 dates.
+- A set is kept only if the count finds a solution for each of the 366 dates.
 
 ## What's checked on every run
-Each of those solutions, including the one that's printed, is checked against the rules: every piece
-is used once, in one of its placements, with no overlap, and only the date shows. Listing a piece's
+One solution for each date, and the one that's printed, is checked against the rules: every piece is
+used once, in one of its placements, with no overlap, and only the date shows. Listing a piece's
 placements is only tested.
 
 ## What's only tested
-- That the links find every solution once, and that each lies below exactly one prefix. The counts
-  are compared with a plain search on one thread, and with the 24,405 solutions that are known for
-  the classic A-Puzzle-A-Day pieces.
+- That the search, with its lookahead and its memo, finds every solution once, and that each lies
+  below exactly one prefix. The counts are compared with a plain search on one thread, and with the
+  24,405 solutions that are known for the classic A-Puzzle-A-Day pieces.
+- That a set is rejected only if it does miss a date.
+- That the seeds from 0 to 199 print just what they did before the program was tuned (test/hunt.sh).
 - That a seed prints the same on any number of threads, and in whatever order they run.
 - That the pieces hold together and are all different.
 - That what's printed is what was counted. test/recount.py reads the drawings back, and works out

@@ -28,8 +28,8 @@ test "it strands just the window's squares that no fitting placement covers" (se
   lookahead = Lookahead.new(placements)
   each_position(edit rng, pieces.size, open => {
     window = window_for(open)
-    seen = u64(0xffff_ffff) << window
-    above = board.all_squares & (~u64(0) <<% (window + window_size))
+    seen = u64(0xffff_ffff) << start_of(window)
+    above = board.all_squares & (~u64(0) <<% (start_of(window) + window_size))
     expect lookahead.stranded(open, window) == plain_stranded(placements, open | above) & seen
   })
 }

@@ -1,5 +1,4 @@
 // The search, which fills the board from its lowest bit up with the rows that the links offer.
-import cpu/simd512
 import ./board { Squares }
 import ./columns { max_pieces }
 import ./links { Columns, Links, Row }
@@ -97,7 +96,6 @@ simd fn Search.explore(
   first: Size,
   visit: fn(Painting) -> Next,
 ) -> Next {
-  simd512.enable()  // It tests a whole bundle, or combines three vectors, in one instruction.
   end = @list_moves(here.open, open_before, first)
   (hidden_count, logged) = (@links.hidden_count, memo.logged)
   var next = Next.go_on

@@ -1,7 +1,7 @@
 // Counts every solution of a puzzle, on several threads.
 //
 // The top of the search is cut into numbered prefixes. Each thread has its own links and its own
-// census, and keeps claiming the next number until there are none left. Then it hands its census
+// census, and keeps claiming the next numbers until there are none left. Then it hands its census
 // in. Sums don't depend on their order, so it doesn't matter which thread got which prefix.
 import cores
 import ./census { Census }
@@ -22,21 +22,33 @@ const memo_room = Room { dead_ends: 16_384, entries: 2048, solutions: 4096 }
 // All that the threads share.
 locked port Work = Ledger { claim_next, hand_in, total }
 
-type Ledger { prefix_count: Size, claimed: Size = 0, census: Census = Census.new() }
+type Ledger {
+  prefix_count: Size,
+  threads: ThreadCount,
+  claimed: Size = 0,
+  census: Census = Census.new(),
+}
 
-// Returns the number of a prefix that nobody has had yet, or none if they've all been claimed.
-fn Ledger.claim_next(edit self) -> Size? {
+// The prefixes whose numbers are from `start` up to `end`.
+data Batch { start: Size, end: Size }
+
+// Returns some prefixes that nobody has had yet, or none if they've all been claimed. Neighbors
+// share many positions, so the first batches are long, to make the most of a thread's memo. The
+// last are short, so that the threads finish together.
+fn Ledger.claim_next(edit self) -> Batch? {
   // The numbers go out in order, with none skipped or repeated.
   claim @prefix_count == old @prefix_count and @census == old @census
   claim if old @claimed < @prefix_count {
-    result == old @claimed and @claimed == old @claimed + 1
+    result == Batch { start: old @claimed, end: @claimed }
+      and old @claimed < @claimed <= @prefix_count
   } else {
     result is none and @claimed == old @claimed
   }
 
   if @claimed >= @prefix_count { return none }
-  @claimed += 1
-  @claimed - 1
+  start = @claimed
+  @claimed += (@prefix_count - start).ceil_div(2 * @threads)
+  Batch { start, end: @claimed }
 }
 
 fn Ledger.hand_in(edit self, part: Census) {
@@ -48,17 +60,20 @@ fn Ledger.hand_in(edit self, part: Census) {
 fn Ledger.total(self) -> Census { @census }
 
 pub fn every_solution(problem: Puzzle, threads: ThreadCount) -> Census {
-  prefixes = problem.search.prefixes(problem.start(), prefixes_per_thread * threads)
+  var prefixes = problem.search.prefixes(problem.start(), prefixes_per_thread * threads)
+  prefixes.sort_by(prefix => prefix.open)  // Those that have used the same pieces come together.
   share_out(problem, prefixes, threads)
 }
 
 fn share_out(problem: Puzzle, prefixes: [Position], threads: ThreadCount) -> Census {
-  with Work = Ledger { prefix_count: prefixes.size } {
+  with Work = Ledger { prefix_count: prefixes.size, threads } {
     cores.each(threads, _ => {
       var own_search = copy problem.search, own_census = Census.new()
       var own_memo = Memo.new(memo_room)
-      while Work.claim_next() is some(number) {
-        exhaust(edit own_search, edit own_memo, prefixes[number], edit own_census)
+      while Work.claim_next() is some(batch) {
+        for prefix in prefixes[batch.start..batch.end] {
+          exhaust(edit own_search, edit own_memo, prefix, edit own_census)
+        }
       }
 
       Work.hand_in(own_census)

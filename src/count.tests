@@ -41,6 +41,12 @@ test "the counts are the same in whatever order the threads claim and hand in" {
   expect found == share_out(problem, [problem.start()], 1).tally
 }
 
+test "batches shrink to single prefixes, and take in every number once" {
+  var ledger = Ledger { prefix_count: 12, threads: 2 }, batches = List<(Int, Int)>()
+  while ledger.claim_next() is some(batch) { batches.push((batch.start, batch.end)) }
+  expect batches == [(0, 3), (3, 6), (6, 8), (8, 9), (9, 10), (10, 11), (11, 12)]
+}
+
 test "there are plenty of prefixes for the most threads" {
   problem = Puzzle.new(samples.classic_pieces())
   expect problem.search.prefixes(problem.start(), prefixes_per_thread * 256).size >= 64 * 256

@@ -5,6 +5,9 @@
   some piece covers other squares. Turning a symmetric piece over in its place isn't a new solution.
 - **Is February 29 a date?** Here it is, so there are 366. The board can also show six days that
   never come, such as February 30. A set needn't expose those, and no total includes them.
+- **Does "dancing links" mean Knuth's algorithm as he wrote it?** Here clashing rows are unlinked and
+  linked back in, but a node holds all of a piece's rows for a square, the squares are filled in a
+  fixed order, and a lookahead and a memo spare the links much of their work.
 
 ## Rules that must always hold
 1. The pieces that I saw out can expose every date of the year, February 29 included.

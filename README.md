@@ -35,7 +35,8 @@ board and the pieces, and solves the cruellest day, which is the one with the fe
 | `--threads N` | From 1 to 256, and one for each core by default. It never changes the output. |
 
 It exits with 1 if every set missed a date, and with 2 for a bad option. On four cores, the seeds
-from 0 to 199 take about 3.3 s in all.
+from 0 to 199 take about 3.3 s in all. Seed 11 has the most solutions, 231,259, and takes 0.04 s
+and 3.3 MB.
 
 ## How it works
 | File in src/ | What it has |
@@ -51,7 +52,7 @@ from 0 to 199 take about 3.3 s in all.
 ## What's proved
 - Given the counts, no date has fewer solutions than the cruellest, and every earlier date has more.
 - The inner search, which exhausts a prefix and tallies its solutions, never allocates.
-- Prefix numbers are handed out in order, with none skipped or repeated.
+- Prefix numbers are handed out in order, in batches, with none skipped or repeated.
 - Recording a solution adds one to its date and to no other, and adding two tallies loses nothing.
 - A set is kept only if the count finds a solution for each of the 366 dates.
 

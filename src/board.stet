@@ -40,20 +40,52 @@ Cell is Ordered
 pub fn month_square(month: Month) -> Square { month - 1 }
 pub fn day_square(day: Day) -> Square { first_day_square + day - 1 }
 
-pub fn only(square: Square) -> Squares { square_bits[square] }
+pub fn only(square: Square) -> Squares {
+  claim result == u64(1) << place_of(square)
+
+  square_bits[square]
+}
+
+// The number of a square's bit. Each row of months has a bit to spare.
+pub spec fn place_of(square: Square) -> Int {
+  bit_count - 1 - square - Int(square >= months_per_row) - Int(square >= first_day_square)
+}
 
 // Returns the two squares that have to show on this date.
 pub fn exposed_on(date: Date) -> Squares {
+  claim is_month_and_day(result)
+
   only(month_square(date.month)) | only(day_square(date.day))
 }
 
 // Returns the month and the day that a solution leaves bare, which may not be a real date.
 pub fn showing(bare: Squares) -> (Month, Day) {
+  claim every date: Date {
+    if is_month_and_day(bare) {
+      (result == (date.month, date.day)) == (bare == exposed_on(date))
+    }
+  }
+
   // Each row of months has a bit to spare, and the rows of days have none.
   month_place = bit_count - bare.bit_width()
   day_place = bit_count - 1 - bare.trailing_zeros()
+  prove if is_month_and_day(bare) {
+    bare == (u64(1) << (bare.bit_width() - 1)) | (u64(1) << bare.trailing_zeros())
+      and 0 <= month_place < 13
+      and month_place != 6
+      and 14 <= day_place
+  } by bits
+
   (month_place + Int(month_place < days_per_row), day_place - month_rows * days_per_row + 1)
 }
+
+pub spec fn is_month_and_day(squares: Squares) -> Bool {
+  squares & ~all_squares == 0
+    and is_single(squares & month_squares)
+    and is_single(squares & day_squares)
+}
+
+pub spec fn is_single(bits: u64) -> Bool { bits != 0 and bits & (bits -% 1) == 0 }
 
 pub fn cell_of(square: Square) -> Cell {
   if square < first_day_square {

@@ -33,12 +33,13 @@ pub table month_name(month: Month) -> Str {
 // Returns every date, from January 1 to December 31.
 pub fn dates() -> List<Date> {
   claim every date: Date { result.has(date) }
+  claim every date: Date { result.count_of(date) == 1 }
 
   var all = List<Date>()
   for month in 1..13 {
     for day in 1..days_in(month) + 1 {
       invariant every date: Date {
-        if date.month < month or (date.month == month and date.day < day) { all.has(date) }
+        all.count_of(date) == Int(date.month < month or (date.month == month and date.day < day))
       }
 
       all.push(Date { month, day })

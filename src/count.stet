@@ -4,6 +4,7 @@
 // census, and keeps claiming the next numbers until there are none left. Then it hands its census
 // in. Sums don't depend on their order, so it doesn't matter which thread got which prefix.
 import cores
+import ./calendar { Date }
 import ./census { Census }
 import ./memo { Memo, Room }
 import ./puzzle { Puzzle }
@@ -53,6 +54,10 @@ fn Ledger.claim_next(edit self) -> Batch? {
 
 fn Ledger.hand_in(edit self, part: Census) {
   claim @prefix_count == old @prefix_count and @claimed == old @claimed
+  claim every date: Date {
+    @census.tally.solutions_on(date)
+      == (old @census).tally.solutions_on(date) + part.tally.solutions_on(date)
+  }
 
   @census.add(part)
 }

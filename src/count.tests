@@ -1,5 +1,4 @@
 import random
-import ./calendar { Date }
 import ./invent
 import ./plain
 import ./samples

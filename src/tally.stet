@@ -9,11 +9,19 @@ pub type Tally { counts: [Size; slot_count] = [0; slot_count] }
 
 Tally is Equal
 
-pub fn Tally.new() -> Tally { Tally {} }
+pub fn Tally.new() -> Tally {
+  claim every date: Date { result.solutions_on(date) == 0 }
+
+  Tally {}
+}
 
 pub fn Tally.solutions_on(self, date: Date) -> Size { @counts[slot(date.month, date.day)] }
 
-pub fn Tally.total(self) -> Int { calendar.dates().sum(date => @solutions_on(date)) }
+pub fn Tally.total(self) -> Int {
+  claim result == calendar.dates().sum(date => @solutions_on(date))
+
+  calendar.dates().sum(date => @solutions_on(date))
+}
 
 pub fn Tally.record(edit self, month: Month, day: Day) {
   claim every date: Date {

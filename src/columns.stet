@@ -5,7 +5,7 @@
 // squares that they take are the date that shows. That lets one search find the solutions of every
 // date, in far less time than a search for each date takes.
 import ./board { Squares }
-import ./links { Columns, Row }
+import ./links { Columns, Row, is_within }
 
 pub const max_pieces = 8
 
@@ -34,16 +34,28 @@ pub fn rows(placements: [List<Squares>]) -> List<List<Row>> {
 // Returns the row that puts a marker on the lowest open column, or none if no marker can go there.
 // A square has just one such row, which is quicker to work out than to keep in the links.
 pub inline fn marker_row(open: Columns) -> Row? {
+  spec lowest_square = links.lowest(open) & board.all_squares
+  claim if result is some(row) { row == lowest_square | kinds_of(lowest_square) }
+  claim (result is not none) == (kinds_of(lowest_square) & open != 0)
+
   square = open & board.all_squares & (0 -% open)
   marker = markers_for(square) & open
   if marker != 0 { square | marker } else { none }
 }
 
 // Returns the markers that it takes to leave these squares bare.
-pub inline fn markers_for(squares: Squares) -> Columns { less_lowest(squares) & markers }
+pub inline fn markers_for(squares: Squares) -> Columns {
+  claim if is_within(squares, board.all_squares) { result == kinds_of(squares) }
+
+  less_lowest(squares) & markers
+}
 
 // Says whether the open markers can take all of these squares.
 pub inline fn markers_suffice(open: Columns, squares: Squares) -> Bool {
+  claim if is_within(squares, board.all_squares) {
+    result == (is_within(kinds_of(squares), open) and has_no_two_of_a_kind(squares))
+  }
+
   less_lowest(squares) & (squares | (markers & ~open)) == 0
 }
 
@@ -53,3 +65,14 @@ inline fn less_lowest(squares: Squares) -> u64 { (squares | markers) - (1 | (day
 
 // Returns the pieces among these columns, with bit i for piece i.
 pub fn pieces_in(columns: Columns) -> u8 { u8(columns >> first_piece) }
+
+// The month's marker if there's a month among the squares, and the day's if there's a day.
+pub spec fn kinds_of(squares: Squares) -> Columns {
+  (if squares & board.month_squares != 0 { month_marker } else { 0 })
+    | (if squares & board.day_squares != 0 { day_marker } else { 0 })
+}
+
+pub spec fn has_no_two_of_a_kind(squares: Squares) -> Bool {
+  (months, days) = (squares & board.month_squares, squares & board.day_squares)
+  (months == 0 or board.is_single(months)) and (days == 0 or board.is_single(days))
+}

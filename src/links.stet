@@ -133,3 +133,7 @@ inline fn rows_within(bundle: [Row; bundle_size], open: Columns) -> u8 {
 
   found
 }
+
+pub spec fn is_within(part: Columns, whole: Columns) -> Bool { part & ~whole == 0 }
+
+pub spec fn lowest(columns: Columns) -> Columns { columns & (0 -% columns) }

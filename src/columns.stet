@@ -20,6 +20,7 @@ const first_piece = 64 - max_pieces
 // Returns the columns of a puzzle that has this many pieces.
 pub fn all(piece_count: Size) -> Columns {
   require piece_count <= max_pieces
+  claim result == of_pieces(piece_count)
 
   board.all_squares | markers | (((u64(1) << piece_count) - 1) << first_piece)
 }
@@ -75,4 +76,22 @@ pub spec fn kinds_of(squares: Squares) -> Columns {
 pub spec fn has_no_two_of_a_kind(squares: Squares) -> Bool {
   (months, days) = (squares & board.month_squares, squares & board.day_squares)
   (months == 0 or board.is_single(months)) and (days == 0 or board.is_single(days))
+}
+
+pub spec fn of_pieces(count: Int) -> Columns {
+  require 0 <= count <= max_pieces
+
+  board.all_squares | markers | ((u64(0xff) >> (max_pieces - count)) <<% first_piece)
+}
+
+pub spec fn row_of(piece: Int, squares: Squares) -> Row {
+  require 0 <= piece < max_pieces
+
+  (u64(1) <<% (first_piece + piece)) | squares
+}
+
+pub spec fn are_on_the_board(placements: [List<Squares>]) -> Bool {
+  every ways in placements {
+    every squares in ways { is_within(squares, board.all_squares) }
+  }
 }

@@ -1,4 +1,6 @@
 import random
+import sim
+import tasks
 import ./invent
 import ./samples
 
@@ -41,4 +43,11 @@ test "pieces that are too large for it strand no square that they can cover" (se
   each_position(edit rng, placements.size, open => {
     expect lookahead.stranded(open, window_for(open)) & ~plain_stranded(placements, open) == 0
   })
+}
+
+// A pair of pieces shares a stencil, which would silently lose a piece's ninth lane.
+test "placements that don't come by orientation are refused" {
+  sim.allow_panics(1)
+  mixed = samples.drawn("##").placements().sorted()
+  expect tasks.isolated(() => { _ = Lookahead.new([mixed]) }) fails _
 }

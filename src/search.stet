@@ -34,6 +34,8 @@ inline fn Position.after_move(self, move: Move) -> Position {
 
 // `placements` lists everywhere that each piece can lie.
 pub fn Search.new(placements: [List<Squares>]) -> Search {
+  proved require columns.are_on_the_board(placements)
+
   Search {
     links: Links.new(columns.rows(placements)),
     lookahead: Lookahead.new(placements),

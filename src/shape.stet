@@ -31,6 +31,8 @@ pub fn Shape.orientations(self) -> List<Shape> {
 
 // Returns each set of squares that the piece can cover, once.
 pub fn Shape.placements(self) -> List<Squares> {
+  claim every squares in result { squares & ~board.all_squares == 0 }
+
   var found = List<Squares>()
   for orientation in @orientations() {
     for square in 0..board.square_count {

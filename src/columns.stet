@@ -27,6 +27,12 @@ pub fn all(piece_count: Size) -> Columns {
 
 // Returns, for each piece, a row for each of its placements.
 pub fn rows(placements: [List<Squares>]) -> List<List<Row>> {
+  require placements.size <= max_pieces
+  claim result.size == placements.size
+  claim every piece, ways in placements {
+    result[piece] == ways.map(squares => row_of(piece, squares))
+  }
+
   List.filled_by(placements.size, piece => {
     placements[piece].map(squares => (u64(1) << (first_piece + piece)) | squares)
   })

@@ -74,7 +74,7 @@ fn share_out(problem: Puzzle, prefixes: [Position], threads: ThreadCount) -> Cen
   with Work = Ledger { prefix_count: prefixes.size, threads } {
     cores.each(threads, _ => {
       var own_search = copy problem.search, own_census = Census.new()
-      var own_memo = Memo.new(memo_room)
+      var own_memo = Memo.new(memo_room, problem.search.rows())
       while Work.claim_next() is some(batch) {
         for prefix in prefixes[batch.start..batch.end] {
           exhaust(edit own_search, edit own_memo, prefix, edit own_census)

@@ -252,6 +252,8 @@ pub spec fn lowest(columns: Columns) -> Columns { columns & (0 -% columns) }
 
 // The row fits, and covers the lowest open column.
 pub spec fn is_candidate(row: Row, open: Columns) -> Bool {
+  claim if result { open ^ row < open } by bits
+
   is_within(row, open) and row & lowest(open) != 0
 }
 

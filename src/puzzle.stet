@@ -43,7 +43,7 @@ pub fn Puzzle.can_expose(self, date: Date) -> Bool { not @solutions(date, 1).is_
 
 fn Puzzle.solutions(self, date: Date, wanted: Int) -> List<Layout> {
   start = @start().after(columns.markers | board.exposed_on(date))
-  var own_search = copy @search, memo = Memo.new(memo_room), found = List<Layout>()
+  var own_search = copy @search, memo = Memo.new(memo_room, @search.rows()), found = List<Layout>()
   own_search.each_solution(edit memo, start, solution => {
     found.push(solution.layout(@pieces.size))
     if found.size < wanted { :go_on } else { :stop }

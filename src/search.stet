@@ -43,6 +43,8 @@ pub fn Search.new(placements: [List<Squares>]) -> Search {
   }
 }
 
+pub fn Search.rows(self) -> ProofOnly<List<Row>> { @links.rows }
+
 // Calls `visit` with each solution below the prefix, until it says to stop. The links end up as
 // they began. The memo has to be new, or have been used only with the same pieces.
 pub simd fn Search.each_solution(

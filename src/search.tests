@@ -33,11 +33,14 @@ fn any_problem() -> Problem {
 
 // A small memo often has to write over what it knew.
 fn any_memo() -> Memo {
-  Memo.new(memo.Room {
-    dead_ends: sim.one_of([1, 7, 500]),
-    entries: sim.one_of([1, 7, 500]),
-    solutions: sim.one_of([1, 4, 16, 512]),
-  })
+  Memo.new(
+    memo.Room {
+      dead_ends: sim.one_of([1, 7, 500]),
+      entries: sim.one_of([1, 7, 500]),
+      solutions: sim.one_of([1, 4, 16, 512]),
+    },
+    proof_only([]),
+  )
 }
 
 fn Problem.search(self) -> Search { Search.new(@placements) }

@@ -7,8 +7,9 @@ import cores
 import ./calendar { Date }
 import ./census { Census }
 import ./memo { Memo, Room }
+import ./painting { Painting }
 import ./puzzle { Puzzle }
-import ./search { Position, Search }
+import ./search { Next, Position, Search, Visitor }
 
 // The runtime can start no more than this.
 pub type ThreadCount = Int where 1 <= it <= 256
@@ -73,15 +74,15 @@ pub fn every_solution(problem: Puzzle, threads: ThreadCount) -> Census {
 fn share_out(problem: Puzzle, prefixes: [Position], threads: ThreadCount) -> Census {
   with Work = Ledger { prefix_count: prefixes.size, threads } {
     cores.each(threads, _ => {
-      var own_search = copy problem.search, own_census = Census.new()
+      var own_search = copy problem.search, counter = Counter {}
       var own_memo = Memo.new(memo_room, problem.search.rows())
       while Work.claim_next() is some(batch) {
         for prefix in prefixes[batch.start..batch.end] {
-          exhaust(edit own_search, edit own_memo, prefix, edit own_census)
+          exhaust(edit own_search, edit own_memo, prefix, edit counter)
         }
       }
 
-      Work.hand_in(own_census)
+      Work.hand_in(counter.census)
     })
 
     Work.total()
@@ -89,16 +90,25 @@ fn share_out(problem: Puzzle, prefixes: [Position], threads: ThreadCount) -> Cen
 }
 
 // The inner search, where nearly all of the time goes.
-fn exhaust(
-  edit own_search: Search,
-  edit own_memo: Memo,
-  prefix: Position,
-  edit own_census: Census,
-) {
+fn exhaust(edit own_search: Search, edit own_memo: Memo, prefix: Position, edit counter: Counter) {
   claim never allocates
 
-  own_search.each_solution(edit own_memo, prefix, solution => {
-    own_census.record(solution)
+  own_search.each_solution(edit own_memo, prefix, edit counter)
+}
+
+// Puts each solution that one thread finds in its census.
+type Counter {
+  census: Census = Census.new(),
+  solutions: ProofOnly<List<Painting>> = proof_only([]),
+}
+
+Counter is Visitor {
+  spec fn seen(self) -> [Painting] { @solutions }
+  spec fn has_enough(self) -> Bool { false }
+
+  inline fn visit(edit self, solution: Painting) -> Next {
+    @census.record(solution)
+    @solutions = proof_only(@solutions + [solution])
     :go_on
-  })
+  }
 }

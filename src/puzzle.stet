@@ -5,7 +5,7 @@ import ./columns
 import ./memo { Memo, Room }
 import ./painting { Layout }
 import ./preference
-import ./search { Position, Search }
+import ./search { Collector, Position, Search }
 import ./shape { Shape }
 
 // A search for one date meets only a few thousand positions, and nearly all are dead ends.
@@ -43,13 +43,10 @@ pub fn Puzzle.can_expose(self, date: Date) -> Bool { not @solutions(date, 1).is_
 
 fn Puzzle.solutions(self, date: Date, wanted: Int) -> List<Layout> {
   start = @start().after(columns.markers | board.exposed_on(date))
-  var own_search = copy @search, memo = Memo.new(memo_room, @search.rows()), found = List<Layout>()
-  own_search.each_solution(edit memo, start, solution => {
-    found.push(solution.layout(@pieces.size))
-    if found.size < wanted { :go_on } else { :stop }
-  })
-
-  found
+  var own_search = copy @search, memo = Memo.new(memo_room, @search.rows())
+  var collector = Collector { wanted }
+  own_search.each_solution(edit memo, start, edit collector)
+  collector.found.map(solution => solution.layout(@pieces.size))
 }
 
 // The rules of the puzzle. They're checked without the links.

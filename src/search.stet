@@ -12,6 +12,30 @@ pub data Position { open: Columns, painting: Painting }
 // What a search is to do after it has reported a solution.
 pub type Next = go_on | stop
 
+// Whatever a search reports its solutions to. A proof can follow this through the recursion, where
+// it couldn't follow a closure.
+pub trait Visitor {
+  spec seen(self) -> [Painting]
+  spec has_enough(self) -> Bool
+
+  visit(edit self, solution: Painting) -> Next
+    claim @seen() == (old self).seen() + [solution]
+    claim if result is :stop { @has_enough() }
+}
+
+// Keeps solutions until it has as many as are wanted.
+pub data Collector { wanted: Int, found: List<Painting> = [] }
+
+pub Collector is Visitor {
+  spec fn seen(self) -> [Painting] { @found }
+  spec fn has_enough(self) -> Bool { not @found.is_empty() }
+
+  fn visit(edit self, solution: Painting) -> Next {
+    @found.push(solution)
+    if @found.size < @wanted { :go_on } else { :stop }
+  }
+}
+
 // A row to choose, and the squares that it leaves to the markers.
 type Move { row: Row, stranded: Squares }
 
@@ -45,15 +69,15 @@ pub fn Search.new(placements: [List<Squares>]) -> Search {
 
 pub fn Search.rows(self) -> ProofOnly<List<Row>> { @links.rows }
 
-// Calls `visit` with each solution below the prefix, until it says to stop. The links end up as
+// Shows the visitor each solution below the prefix, until it says to stop. The links end up as
 // they began. The memo has to be new, or have been used only with the same pieces.
 pub simd fn Search.each_solution(
   edit self,
   edit memo: Memo,
   prefix: Position,
-  visit: fn(Painting) -> Next,
+  edit visitor: any Visitor,
 ) {
-  _ = @enter(edit memo, prefix, ~u64(0), 0, visit)
+  _ = @enter(edit memo, prefix, ~u64(0), 0, edit visitor)
 }
 
 // Cuts the search at the first depth that gives as many prefixes as are wanted, or at the bottom if
@@ -85,11 +109,11 @@ inline fn Search.enter(
   here: Position,
   open_before: Columns,
   first: Size,
-  visit: fn(Painting) -> Next,
+  edit visitor: any Visitor,
 ) -> Next {
-  if here.open == 0 { return report(edit memo, here.painting, visit) }
-  if memo.recall(here.open) is some(run) { return repeat(edit memo, here, run, visit) }
-  @explore(edit memo, here, open_before, first, visit)
+  if here.open == 0 { return report(edit memo, here.painting, edit visitor) }
+  if memo.recall(here.open) is some(run) { return repeat(edit memo, here, run, edit visitor) }
+  @explore(edit memo, here, open_before, first, edit visitor)
 }
 
 simd fn Search.explore(
@@ -98,13 +122,13 @@ simd fn Search.explore(
   here: Position,
   open_before: Columns,
   first: Size,
-  visit: fn(Painting) -> Next,
+  edit visitor: any Visitor,
 ) -> Next {
   end = @list_moves(here.open, open_before, first)
   (hidden_count, logged) = (@links.hidden_count, memo.logged)
   var next = Next.go_on
   for at in first..end {
-    next = @enter(edit memo, here.after_move(@waiting[at]), here.open, end, visit)
+    next = @enter(edit memo, here.after_move(@waiting[at]), here.open, end, edit visitor)
     if next is :stop { break }
   }
 
@@ -114,18 +138,18 @@ simd fn Search.explore(
 }
 
 // Reports the solutions that end as an earlier position's did.
-inline fn repeat(edit memo: Memo, here: Position, run: Run, visit: fn(Painting) -> Next) -> Next {
+inline fn repeat(edit memo: Memo, here: Position, run: Run, edit visitor: any Visitor) -> Next {
   for number in run.start..run.end {
     solution = here.painting.with_part_of(memo.solution(number), here.open)
-    if report(edit memo, solution, visit) is :stop { return :stop }
+    if report(edit memo, solution, edit visitor) is :stop { return :stop }
   }
 
   :go_on
 }
 
-inline fn report(edit memo: Memo, solution: Painting, visit: fn(Painting) -> Next) -> Next {
+inline fn report(edit memo: Memo, solution: Painting, edit visitor: any Visitor) -> Next {
   memo.add(solution)
-  visit(solution)
+  visitor.visit(solution)
 }
 
 // Stacks up the moves that cover the lowest open column and aren't plainly dead ends, and returns

@@ -56,15 +56,9 @@ fn Problem.solutions_below(
   edit memo: Memo,
   prefixes: [Position],
 ) -> List<List<Squares>> {
-  var found = List<List<Squares>>()
-  for prefix in prefixes {
-    own.each_solution(edit memo, prefix, solution => {
-      found.push(@described(solution))
-      :go_on
-    })
-  }
-
-  found.sorted()
+  var collector = Collector { wanted: Int.max_value() }
+  for prefix in prefixes { own.each_solution(edit memo, prefix, edit collector) }
+  collector.found.map(solution => @described(solution)).sorted()
 }
 
 // A cover's rows are sorted, which puts the two markers first and the pieces in order.
@@ -83,13 +77,10 @@ test "it finds each of the plain version's solutions once" (_run: u8) {
 test "a search that's stopped reports no more, and spoils nothing for the next" (wanted: u8) {
   problem = any_problem()
   all = problem.plain_solutions()
-  var own = problem.search(), memo = any_memo(), seen = 0
-  own.each_solution(edit memo, problem.start, _ => {
-    seen += 1
-    if seen > wanted { :stop } else { :go_on }
-  })
+  var own = problem.search(), memo = any_memo(), collector = Collector { wanted: Int(wanted) + 1 }
+  own.each_solution(edit memo, problem.start, edit collector)
 
-  expect seen == min(Int(wanted) + 1, all.size)
+  expect collector.found.size == min(Int(wanted) + 1, all.size)
   expect own.links.hidden_count == 0
   expect problem.solutions_below(edit own, edit memo, [problem.start]) == all
 }

@@ -41,7 +41,7 @@ pub fn month_square(month: Month) -> Square { month - 1 }
 pub fn day_square(day: Day) -> Square { first_day_square + day - 1 }
 
 pub fn only(square: Square) -> Squares {
-  claim result == u64(1) << place_of(square)
+  claim result == u64(1) << place_of(square) and result & ~all_squares == 0
 
   square_bits[square]
 }

@@ -101,3 +101,8 @@ pub spec fn are_on_the_board(placements: [List<Squares>]) -> Bool {
     every squares in ways { is_within(squares, board.all_squares) }
   }
 }
+
+// A row that has no piece is a marker's.
+pub spec fn left_bare_by(row: Row) -> Squares {
+  if pieces_in(row) == 0 { row & board.all_squares } else { 0 }
+}

@@ -72,6 +72,8 @@ pub fn every_solution(problem: Puzzle, threads: ThreadCount) -> Census {
 }
 
 fn share_out(problem: Puzzle, prefixes: [Position], threads: ThreadCount) -> Census {
+  proved require every prefix in prefixes { problem.search.can_start_at(prefix) }
+
   with Work = Ledger { prefix_count: prefixes.size, threads } {
     cores.each(threads, _ => {
       var own_search = copy problem.search, counter = Counter {}
@@ -91,7 +93,13 @@ fn share_out(problem: Puzzle, prefixes: [Position], threads: ThreadCount) -> Cen
 
 // The inner search, where nearly all of the time goes.
 fn exhaust(edit own_search: Search, edit own_memo: Memo, prefix: Position, edit counter: Counter) {
+  proved require own_search.is_at_rest()
+    and own_search.can_start_at(prefix)
+    and own_memo.rows == own_search.rows()
   claim never allocates
+  claim own_search.is_at_rest()
+    and own_search.has_problem_of(old own_search)
+    and own_memo.rows == old own_memo.rows
 
   own_search.each_solution(edit own_memo, prefix, edit counter)
 }

@@ -278,3 +278,13 @@ pub proof fn come_back(before: Links, after: Links, node: Node) {
 
   prove every other in 0..first_head { before.ranks[other] == after.ranks[other] }
 }
+
+pub proof fn nothing_clashes_with_everything(all: Links) {
+  require all.hides_nothing_from(~u64(0))
+  claim all.hidden_count == 0
+
+  if all.hidden_count > 0 {
+    prove all.reasons[0] == ~u64(0)
+    prove not is_within(all.bundles[all.hidden[0]][0], all.reasons[0])
+  }
+}

@@ -22,10 +22,16 @@ const brushes: List<[Squares; layer_count]> = List.filled_by(max_pieces + 1, num
   brush
 })
 
-pub fn Painting.blank() -> Painting { Painting {} }
+pub fn Painting.blank() -> Painting {
+  claim result.bare() == 0
+
+  Painting {}
+}
 
 // Adds the row's piece or marker, whose squares have to be blank.
 pub inline fn Painting.with_row(self, row: Row) -> Painting {
+  claim result.bare() == @bare() | columns.left_bare_by(row)
+
   brush = brushes[columns.pieces_in(row).trailing_zeros()]
   var layers = @layers
   for k in 0..layer_count { layers[k] |= brush[k] & row }
@@ -34,6 +40,8 @@ pub inline fn Painting.with_row(self, row: Row) -> Painting {
 
 // Adds what the other painting has on these squares, which have to be blank.
 pub inline fn Painting.with_part_of(self, other: Painting, squares: Squares) -> Painting {
+  claim result.bare() == @bare() | (other.bare() & squares)
+
   var layers = @layers
   for k in 0..layer_count { layers[k] |= other.layers[k] & squares }
   Painting { layers }
@@ -48,4 +56,9 @@ pub fn Painting.layout(self, piece_count: Size) -> Layout {
     for k in 0..layer_count { squares &= ~(@layers[k] ^ brushes[piece][k]) }
     squares
   })
+}
+
+// How many of the paintings leave just these squares bare.
+pub spec fn count_showing(paintings: [Painting], bare: Squares) -> Int {
+  paintings.count(painting => painting.bare() == bare)
 }

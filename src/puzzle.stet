@@ -2,6 +2,7 @@
 import ./board { Squares }
 import ./calendar { Date }
 import ./columns
+import ./links { Columns, is_within }
 import ./memo { Memo, Room }
 import ./painting { Layout }
 import ./preference
@@ -16,6 +17,8 @@ pub type Puzzle {
   pub readonly placements: List<List<Squares>>,  // for each piece, everywhere that it can lie
   pub readonly search: Search,
 }
+  claim @search.placements() == @placements and @search.is_at_rest()
+  claim @pieces.size == @placements.size
 
 pub fn Puzzle.new(take pieces: List<Shape>) -> Puzzle {
   placements = pieces.map(piece => piece.placements())
@@ -43,6 +46,7 @@ pub fn Puzzle.can_expose(self, date: Date) -> Bool { not @solutions(date, 1).is_
 
 fn Puzzle.solutions(self, date: Date, wanted: Int) -> List<Layout> {
   start = @start().after(columns.markers | board.exposed_on(date))
+  proof starting_on_a_date(@start().open, board.exposed_on(date))
   var own_search = copy @search, memo = Memo.new(memo_room, @search.rows())
   var collector = Collector { wanted }
   own_search.each_solution(edit memo, start, edit collector)
@@ -59,4 +63,11 @@ pub fn is_solution(placements: [List<Squares>], date: Date, layout: [Squares]) -
   }
 
   taken == board.all_squares
+}
+
+proof fn starting_on_a_date(all: Columns, bare: Squares) {
+  require is_within(board.all_squares | columns.markers, all), board.is_month_and_day(bare)
+  claim is_within(all ^ (columns.markers | bare), all)
+    and bare & (all ^ (columns.markers | bare)) == 0 by bits
+  claim columns.left_bare_by(columns.markers | bare) == bare by bits
 }

@@ -45,10 +45,14 @@ pub fn Shape.placements(self) -> List<Squares> {
 
 // Slides the shape's first cell onto the anchor. Returns none if any of it is then off the board.
 fn Shape.placed_at(self, anchor: Cell) -> Squares? {
+  claim if result is some(squares) { squares & ~board.all_squares == 0 }
+
   down = anchor.row - @cells[0].row
   across = anchor.column - @cells[0].column
   var squares: Squares = 0
   for cell in @cells {
+    invariant squares & ~board.all_squares == 0
+
     square = try board.square_at(Cell { row: cell.row + down, column: cell.column + across })
     squares |= board.only(square)
   }

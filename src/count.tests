@@ -35,13 +35,14 @@ const bar_drawings = "####### ####### ####### ####### ###### ##### ##"
 test "the counts are the same in whatever order the threads claim and hand in" {
   problem = Puzzle.new(bar_drawings.words().map(drawing => samples.drawn(drawing)))
   prefixes = problem.search.prefixes(problem.start(), 4)
-  found = simulate(only: [], () => share_out(problem, prefixes, 3)).tally
+  found = simulate(only: [], () => share_out(problem, prefixes, 3, memo_room)).tally
   expect prefixes.size >= 4 and found.total() > 0
-  expect found == share_out(problem, [problem.start()], 1).tally
+  expect found == share_out(problem, [problem.start()], 1, memo_room).tally
 }
 
 test "batches shrink to single prefixes, and take in every number once" {
-  var ledger = Ledger { prefix_count: 12, threads: 2 }, batches = List<(Int, Int)>()
+  var ledger = Ledger { prefix_count: 12, threads: 2, handed_in: Share.empty([]) }
+  var batches = List<(Int, Int)>()
   while ledger.claim_next() is some(batch) { batches.push((batch.start, batch.end)) }
   expect batches == [(0, 3), (3, 6), (6, 8), (8, 9), (9, 10), (10, 11), (11, 12)]
 }
@@ -61,4 +62,25 @@ test "the classic puzzle has its published 24,405 solutions, and October 6 has t
 
 test "pieces that can't cover the board have no solutions" {
   expect every_solution(Puzzle.new([samples.drawn("##")]), 2).tally.total() == 0
+}
+
+// Counts the prefixes from `start` up to `end`, as one thread would if it claimed only those.
+fn share_of(problem: Puzzle, prefixes: [Position], start: Size, end: Size) -> Share {
+  ledger = Ledger { prefix_count: end, threads: 1, claimed: start, handed_in: Share.empty([]) }
+  with Work = ledger { own_share(problem, prefixes, memo_room) }
+}
+
+test "a sum of shares is refused if a prefix is missing or repeated, or the pieces differ" {
+  problem = Puzzle.new(bar_drawings.words().map(drawing => samples.drawn(drawing)))
+  prefixes = problem.search.prefixes(problem.start(), 4)
+  early = share_of(problem, prefixes, 0, 2)
+  var sum = share_of(problem, prefixes, 2, prefixes.size)
+  expect sum.census_of(problem.placements, prefixes) is none
+
+  sum.add(early)
+  expect sum.census_of(problem.placements, prefixes)?.tally == every_solution(problem, 1).tally
+  expect sum.census_of(problem.placements[1..], prefixes) is none
+
+  sum.add(early)
+  expect sum.census_of(problem.placements, prefixes) is none
 }

@@ -9,6 +9,8 @@ type Move { piece: u64, squares: Squares }
 // Goes to whichever square or piece has the fewest placements left, and takes the first of those
 // that's in a solution, until only one solution remains. Returns none if there are no solutions.
 pub fn choose(placements: [List<Squares>], take solutions: List<Layout>) -> Layout? {
+  claim (result is none) == solutions.is_empty()
+
   var covered: Squares = 0
   for squares in try solutions.first() { covered |= squares }
 
@@ -28,6 +30,8 @@ pub fn choose(placements: [List<Squares>], take solutions: List<Layout>) -> Layo
   }
 
   while solutions.size > 1 {
+    invariant not solutions.is_empty()
+
     goal = goals.min_by(goal => moves.count(move => move.overlaps(goal)))
       else panic("two solutions differ somewhere")
     chosen = moves.first_where(move => move.overlaps(goal) and solutions.any(s => move.is_in(s)))

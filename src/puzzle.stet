@@ -2,12 +2,15 @@
 import ./board { Squares }
 import ./calendar { Date }
 import ./columns
-import ./links { Columns, is_within }
+import ./links { Columns, Row, is_within }
 import ./memo { Memo, Room }
+import ./model
 import ./painting { Layout }
 import ./preference
 import ./search { Collector, Position, Search }
 import ./shape { Shape }
+
+part proofs/puzzle
 
 // A search for one date meets only a few thousand positions, and nearly all are dead ends.
 const memo_room = Room { dead_ends: 1024, entries: 1, solutions: 1 }
@@ -18,46 +21,77 @@ pub type Puzzle {
   pub readonly search: Search,
 }
   claim @search.placements() == @placements and @search.is_at_rest()
+  // The placements are those of the pieces that get drawn.
   claim @pieces.size == @placements.size
+    and every index, piece in @pieces { @placements[index] == piece.placements() }
 
 pub fn Puzzle.new(take pieces: List<Shape>) -> Puzzle {
+  claim result.pieces == pieces
+
   placements = pieces.map(piece => piece.placements())
   Puzzle { search: Search.new(placements), pieces, placements }
 }
 
 // Returns the empty board, from which a search finds the solutions of every date.
-pub fn Puzzle.start(self) -> Position { Position.start(columns.all(@pieces.size)) }
+pub fn Puzzle.start(self) -> Position {
+  claim result.open == columns.of_pieces(@placements.size) and result.painting.bare() == 0
+
+  Position.start(columns.all(@pieces.size))
+}
 
 // Returns a way to expose the date, or none if there isn't one. It's the same one on every run.
 pub fn Puzzle.solve(self, date: Date) -> Layout? {
   claim if result is some(layout) { is_solution(@placements, date, layout) }
+  claim (result is none) == @misses(date)
 
   layout = try preference.choose(@placements, @solutions(date, Int.max_value()))
   @check(date, layout)
+  proof a_solution_is_counted(@placements, date, layout)
   layout
 }
 
 pub fn Puzzle.check(self, date: Date, layout: [Squares]) {
+  claim is_solution(@placements, date, layout)
+
   if not is_solution(@placements, date, layout) { panic("the search found a wrong solution") }
 }
 
 // One solution is enough to tell, which is far quicker to find than all of them.
-pub fn Puzzle.can_expose(self, date: Date) -> Bool { not @solutions(date, 1).is_empty() }
+pub fn Puzzle.can_expose(self, date: Date) -> Bool {
+  claim result or @misses(date)
+
+  not @solutions(date, 1).is_empty()
+}
 
 fn Puzzle.solutions(self, date: Date, wanted: Int) -> List<Layout> {
+  claim if result.is_empty() { @misses(date) }
+
   start = @start().after(columns.markers | board.exposed_on(date))
   proof starting_on_a_date(@start().open, board.exposed_on(date))
   var own_search = copy @search, memo = Memo.new(memo_room, @search.rows())
   var collector = Collector { wanted }
   own_search.each_solution(edit memo, start, edit collector)
+  proof model.endings_of_a_date(@placements, date)
+  prove if collector.found.is_empty() { start.endings(@search.rows(), board.exposed_on(date)) == 0 }
+  prove start.open
+    == columns.of_pieces(@placements.size) ^ (columns.markers | board.exposed_on(date))
+  prove board.exposed_on(date) ^ start.painting.bare() == 0
+  prove if collector.found.is_empty() { @misses(date) }
   collector.found.map(solution => solution.layout(@pieces.size))
 }
 
 // The rules of the puzzle. They're checked without the links.
 pub fn is_solution(placements: [List<Squares>], date: Date, layout: [Squares]) -> Bool {
+  claim result == keeps_the_rules(placements, date, layout)
+
   if layout.size != placements.size { return false }
   var taken = board.exposed_on(date)
   for index, squares in layout {
+    invariant taken == taken_by(layout, index, date)
+    invariant every earlier in 0..index { is_laid_fairly(placements, date, layout, earlier) }
+
+    prove is_laid_fairly(placements, date, layout, index)
+      == (squares & taken == 0 and placements[index].has(squares))
     if squares & taken != 0 or not placements[index].has(squares) { return false }
     taken |= squares
   }
@@ -65,9 +99,13 @@ pub fn is_solution(placements: [List<Squares>], date: Date, layout: [Squares]) -
   taken == board.all_squares
 }
 
-proof fn starting_on_a_date(all: Columns, bare: Squares) {
-  require is_within(board.all_squares | columns.markers, all), board.is_month_and_day(bare)
-  claim is_within(all ^ (columns.markers | bare), all)
-    and bare & (all ^ (columns.markers | bare)) == 0 by bits
-  claim columns.left_bare_by(columns.markers | bare) == bare by bits
+// The plain search finds no solution for the date.
+pub spec fn Puzzle.misses(self, date: Date) -> Bool { model.solutions_on(@placements, date) == 0 }
+
+// Whatever the searches do, a date isn't missed if there's any layout at all that keeps the rules.
+pub proof fn only_hopeless_dates_are_missed(candidate: Puzzle, date: Date, layout: Layout) {
+  require is_solution(candidate.placements, date, layout)
+  claim not candidate.misses(date)
+
+  a_solution_is_counted(candidate.placements, date, layout)
 }

@@ -1,7 +1,7 @@
 // Why each of the real search's shortcuts leaves the plain search's count as it is.
 part of model
 
-proof fn covers_add_up(rows: [Row], open: Columns) {
+pub proof fn covers_add_up(rows: [Row], open: Columns) {
   claim covers(rows, open)
     == if open == 0 {
       1
@@ -174,4 +174,56 @@ proof fn a_date_can_be_left(all: Columns, bare: Squares) {
   require is_within(board.all_squares | markers, all), board.is_month_and_day(bare)
   claim can_leave(all, bare) and can_leave(all ^ (markers | bare), 0) by bits
   claim (all ^ (markers | bare)) & ~markers == all & ~markers & ~bare by bits
+}
+
+pub proof fn has_a_row(placements: [List<Squares>], piece: Int, squares: Squares) {
+  require 0 <= piece < placements.size <= columns.max_pieces, placements[piece].has(squares)
+  decreases placements.size
+  claim rows_of(placements).has(columns.row_of(piece, squares))
+
+  if piece < placements.size - 1 { has_a_row(placements[..placements.size - 1], piece, squares) }
+}
+
+// The plain search takes the rows in its own order, but that loses no cover.
+pub proof fn a_cover_can_be_extended(rows: [Row], open: Columns, added: Row) {
+  require covers(rows, open) > 0, rows.has(added), added != 0, added & open == 0
+  decreases open
+  claim covers(rows, open | added) > 0
+
+  if is_candidate(added, open | added) {
+    prove (open | added) ^ added == open by bits
+    a_first_row_leads_to_a_cover(rows, open | added, added)
+  } else {
+    prove open != 0 by bits
+    covers_add_up(rows, open)
+    if rows.first_where(row => is_candidate(row, open) and covers(rows, open ^ row) > 0)
+        is some(row) {
+      prove is_candidate(row, open | added) and added & (open ^ row) == 0 by bits
+      prove (open | added) ^ row == (open ^ row) | added by bits
+      a_cover_can_be_extended(rows, open ^ row, added)
+      a_first_row_leads_to_a_cover(rows, open | added, row)
+    } else {
+      sum_bounds(
+        rows,
+        row => if is_candidate(row, open) { covers(rows, open ^ row) } else { 0 },
+        0,
+        0,
+      )
+    }
+  }
+}
+
+proof fn a_first_row_leads_to_a_cover(rows: [Row], open: Columns, first: Row) {
+  require rows.has(first), is_candidate(first, open), covers(rows, open ^ first) > 0
+  claim covers(rows, open) > 0
+
+  covers_add_up(rows, open)
+  if rows.find(first) is some(at) {
+    sum_without(rows, at, row => if is_candidate(row, open) { covers(rows, open ^ row) } else { 0 })
+    sum_le(
+      rows.without(at),
+      _ => 0,
+      row => if is_candidate(row, open) { covers(rows, open ^ row) } else { 0 },
+    )
+  }
 }

@@ -1,15 +1,21 @@
 // Tries one set of pieces after another, until one can expose every date.
 import parallel
-import random
+import random { Rng }
 import ./calendar { Date }
 import ./census { Census }
 import ./count { ThreadCount }
 import ./invent
+import ./model
 import ./puzzle { Puzzle }
 
 pub type Tries = Int where it >= 1
 
-pub data Design { puzzle: Puzzle, census: Census, rejected: Size }
+pub type Design {
+  pub readonly puzzle: Puzzle,
+  pub readonly census: Census,
+  pub readonly rejected: Size,
+}
+  claim is_count_of(@census, @puzzle) and not misses_a_date(@puzzle)
 
 // Most sets that miss a date miss one that leaves an awkward pocket, so it's far quicker to try
 // these first than to count. Of the first sets of seeds 1,000 to 6,999, these catch 97% of those
@@ -27,24 +33,61 @@ pub fn first_survivor(seed: u64, tries: Tries, threads: ThreadCount) -> Design? 
     every date: Date { has_evidence(design.puzzle, design.census, date) }
   }
 
+  // It's the seed's next set after those that were rejected. Each of those did miss a date, so no
+  // good set is passed over, and it doesn't give up early.
+  claim if result is some(design) {
+    design.rejected < tries
+      and nth_attempt(seed, design.rejected) is some(kept)
+      and identical(design.puzzle, kept.candidate)
+  }
+
+  claim every number in 0..(result?.rejected else tries) { is_hopeless(seed, number) }
+
   var rng = random.new(seed)
   for rejected in 0..tries {
-    candidate = Puzzle.new(invent.pieces(edit rng))
-    if misses_an_awkward_date(candidate) { continue }
+    invariant rejected == 0
+      or nth_attempt(seed, rejected - 1) is some(earlier) and identical(rng, earlier.rng)
+    invariant if rejected == 0 { identical(rng, random.new(seed)) }
+    invariant every number in 0..rejected { is_hopeless(seed, number) }
 
-    census = count.every_solution(candidate, threads)
-    if shows_every_date(candidate, census) { return Design { puzzle: candidate, census, rejected } }
+    attempt = next_attempt(rng)
+    prove nth_attempt(seed, rejected) is some(this) and identical(this, attempt)
+    rng = attempt.rng
+    if misses_an_awkward_date(attempt.candidate) { continue }
+
+    census = count.every_solution(attempt.candidate, threads)
+    if shows_every_date(attempt.candidate, census) {
+      return Design { puzzle: take attempt.candidate, census, rejected }
+    }
   }
 
   none
 }
 
+// A set to try, and the generator that makes the next.
+type Attempt { candidate: Puzzle, rng: Rng }
+
+fn next_attempt(take rng: Rng) -> Attempt {
+  candidate = Puzzle.new(invent.pieces(edit rng))
+  Attempt { candidate, rng }
+}
+
 fn misses_an_awkward_date(candidate: Puzzle) -> Bool {
-  parallel.find_where(awkward_dates, date => not candidate.can_expose(date)) is not none
+  claim if result { misses_a_date(candidate) }
+
+  parallel.find_where(awkward_dates, date => if_missed(candidate, date) is not none) is not none
+}
+
+// This is optional, and not a Bool, so that a proof needn't show that the search returns.
+fn if_missed(candidate: Puzzle, date: Date) -> Date? {
+  claim if result is not none { candidate.misses(date) }
+
+  if candidate.can_expose(date) { none } else { date }
 }
 
 fn shows_every_date(candidate: Puzzle, census: Census) -> Bool {
   claim result == every date: Date { has_evidence(candidate, census, date) }
+  claim if is_count_of(census, candidate) { result == not misses_a_date(candidate) }
 
   for date in calendar.dates() {
     example = census.example(date) else return false
@@ -58,4 +101,27 @@ fn shows_every_date(candidate: Puzzle, census: Census) -> Bool {
 spec fn has_evidence(candidate: Puzzle, census: Census, date: Date) -> Bool {
   census.example(date) is some(example)
     and puzzle.is_solution(candidate.placements, date, example.layout(candidate.pieces.size))
+}
+
+spec fn misses_a_date(candidate: Puzzle) -> Bool {
+  any date: Date { candidate.misses(date) }
+}
+
+spec fn is_count_of(census: Census, candidate: Puzzle) -> Bool {
+  every date: Date {
+    census.tally.solutions_on(date) == model.solutions_on(candidate.placements, date)
+  }
+}
+
+// The seed's sets are numbered from 0. This is only none if inventing one panics or never ends.
+spec fn nth_attempt(seed: u64, number: Int) -> Attempt? {
+  if number <= 0 { return attempt_if_it_returns(random.new(seed)) }
+  before = try nth_attempt(seed, number - 1)
+  attempt_if_it_returns(before.rng)
+}
+
+fn attempt_if_it_returns(rng: Rng) -> Attempt? { next_attempt(rng) }
+
+spec fn is_hopeless(seed: u64, number: Int) -> Bool {
+  nth_attempt(seed, number) is some(attempt) and misses_a_date(attempt.candidate)
 }

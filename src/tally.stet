@@ -60,6 +60,6 @@ pub fn Tally.cruellest(self) -> Date {
 
 pub fn slot(month: Month, day: Day) -> Int { (month - 1) * 31 + day - 1 }
 
-spec fn is_earlier(a: Date, b: Date) -> Bool {
+pub spec fn is_earlier(a: Date, b: Date) -> Bool {
   a.month < b.month or (a.month == b.month and a.day < b.day)
 }

@@ -87,7 +87,20 @@ pub spec fn is_month_and_day(squares: Squares) -> Bool {
 
 pub spec fn is_single(bits: u64) -> Bool { bits != 0 and bits & (bits -% 1) == 0 }
 
+// The number of the bit at a row and a column, or -1 if that's off the board.
+pub spec fn place_at(spot: (Int, Int)) -> Int {
+  (row, column) = spot
+  row_size = if row < month_rows { months_per_row } else if row < 6 { days_per_row } else { 3 }
+  if 0 <= row <= 6 and 0 <= column < row_size {
+    bit_count - 1 - row * days_per_row - column
+  } else {
+    -1
+  }
+}
+
 pub fn cell_of(square: Square) -> Cell {
+  claim place_at((result.row, result.column)) == place_of(square)
+
   if square < first_day_square {
     return Cell { row: square / months_per_row, column: square % months_per_row }
   }
@@ -98,6 +111,9 @@ pub fn cell_of(square: Square) -> Cell {
 
 // Returns none if the cell is off the board.
 pub fn square_at(cell: Cell) -> Square? {
+  claim place_at((cell.row, cell.column))
+    == if result is some(square) { place_of(square) } else { -1 }
+
   if 0 <= cell.row < month_rows and 0 <= cell.column < months_per_row {
     cell.row * months_per_row + cell.column
   } else if cell.row >= month_rows and 0 <= cell.column < days_per_row {

@@ -23,7 +23,7 @@ pub type Puzzle {
   claim @search.placements() == @placements and @search.is_at_rest()
   // The placements are those of the pieces that get drawn.
   claim @pieces.size == @placements.size
-    and every index, piece in @pieces { @placements[index] == piece.placements() }
+    and every index, piece in @pieces { piece.has_placements(@placements[index]) }
 
 pub fn Puzzle.new(take pieces: List<Shape>) -> Puzzle {
   claim result.pieces == pieces

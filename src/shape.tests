@@ -46,3 +46,5 @@ test "the placements are all different, and each is the piece's shape" (bits: u1
     expect orientations.has(Shape.of(covered))
   }
 }
+
+expect Shape.of([Cell { row: 2, column: 2 }, Cell { row: 2, column: 2 }]) == drawn("#")

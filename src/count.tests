@@ -32,12 +32,32 @@ test "invented pieces get the plain search's count too" (seed: u64, date: Date) 
 // Straight bars fit in few places, which keeps a run short enough to try many orders.
 const bar_drawings = "####### ####### ####### ####### ###### ##### ##"
 
+const tiny_room = Room { dead_ends: 7, entries: 7, solutions: 4 }
+
+// The whole test runs again for each order, so the build works out all that it can.
+const bars = Puzzle.new(bar_drawings.words().map(drawing => samples.drawn(drawing)))
+const bar_prefixes: List<Position> = bars.search.prefixes(bars.start(), 4)
+const bar_counts: List<Int> = plain_counts(bars.pieces)
+
 test "the counts are the same in whatever order the threads claim and hand in" {
-  problem = Puzzle.new(bar_drawings.words().map(drawing => samples.drawn(drawing)))
-  prefixes = problem.search.prefixes(problem.start(), 4)
-  found = simulate(only: [], () => share_out(problem, prefixes, 3, memo_room)).tally
-  expect prefixes.size >= 4 and found.total() > 0
-  expect found == share_out(problem, [problem.start()], 1, memo_room).tally
+  found = simulate(only: [], () => share_out(bars, bar_prefixes, 3, tiny_room)).tally
+  expect bar_prefixes.size >= 4 and found.total() > 0
+  expect counts_of(found) == bar_counts
+}
+
+// With one piece left to lay and a tiny memo, a run is short enough for over a hundred orders.
+test "a few short prefixes are each counted once, in whatever order the threads run" {
+  problem = Puzzle.new([samples.drawn("##")])
+  prefixes = List.filled_by(4, index => last_move(problem, Date { month: 1, day: 1 + index % 3 }))
+  found = simulate(only: [], () => share_out(problem, prefixes, 3, tiny_room)).tally
+  expect [1, 2, 3].map(day => found.solutions_on(Date { month: 1, day })) == [2, 1, 1]
+}
+
+// Only the date, the 30th and the 31st are open.
+fn last_move(problem: Puzzle, date: Date) -> Position {
+  free = board.only(board.day_square(30)) | board.only(board.day_square(31))
+  others = board.all_squares & ~(free | board.exposed_on(date))
+  Position.start(problem.start().open ^ others).after(columns.markers | board.exposed_on(date))
 }
 
 test "batches shrink to single prefixes, and take in every number once" {
@@ -65,22 +85,20 @@ test "pieces that can't cover the board have no solutions" {
 }
 
 // Counts the prefixes from `start` up to `end`, as one thread would if it claimed only those.
-fn share_of(problem: Puzzle, prefixes: [Position], start: Size, end: Size) -> Share {
+fn share_of(start: Size, end: Size) -> Share {
   ledger = Ledger { prefix_count: end, threads: 1, claimed: start, handed_in: Share.empty([]) }
-  with Work = ledger { own_share(problem, prefixes, memo_room) }
+  with Work = ledger { own_share(bars, bar_prefixes, tiny_room) }
 }
 
 test "a sum of shares is refused if a prefix is missing or repeated, or the pieces differ" {
-  problem = Puzzle.new(bar_drawings.words().map(drawing => samples.drawn(drawing)))
-  prefixes = problem.search.prefixes(problem.start(), 4)
-  early = share_of(problem, prefixes, 0, 2)
-  var sum = share_of(problem, prefixes, 2, prefixes.size)
-  expect sum.census_of(problem.placements, prefixes) is none
+  early = share_of(0, 2)
+  var sum = share_of(2, bar_prefixes.size)
+  expect sum.census_of(bars.placements, bar_prefixes) is none
 
   sum.add(early)
-  expect sum.census_of(problem.placements, prefixes)?.tally == every_solution(problem, 1).tally
-  expect sum.census_of(problem.placements[1..], prefixes) is none
+  expect sum.census_of(bars.placements, bar_prefixes).map(all => counts_of(all.tally)) == bar_counts
+  expect sum.census_of(bars.placements[1..], bar_prefixes) is none
 
   sum.add(early)
-  expect sum.census_of(problem.placements, prefixes) is none
+  expect sum.census_of(bars.placements, bar_prefixes) is none
 }

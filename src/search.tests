@@ -1,5 +1,9 @@
+import random
 import sim
+import ./calendar { Date }
+import ./invent
 import ./plain
+import ./puzzle { Puzzle }
 import ./samples
 
 // A few small pieces, on a part of the board that's small enough for the plainest search.
@@ -100,4 +104,43 @@ test "the cut is no deeper than it has to be" {
   start = Position.start(columns.all(3) & ~(board.range_of(3, 43) | columns.markers))
   own = Search.new(placements)
   expect [1, 2, 3, 4, 1000].map(wanted => own.prefixes(start, wanted).size) == [1, 3, 3, 6, 6]
+}
+
+// Searches the whole board from each prefix in turn, with one memo for them all.
+fn Puzzle.solutions_from(self, start: Position, edit memo: Memo) -> List<Painting> {
+  var own = copy @search, collector = Collector { wanted: Int.max_value() }
+  for prefix in @search.prefixes(start, 8) { own.each_solution(edit memo, prefix, edit collector) }
+  expect own.links.hidden_count == 0
+  collector.found
+}
+
+// The date has as many solutions as the plain search says, and they're all valid and different.
+fn Puzzle.expect_solutions(self, found: [Painting], date: Date, plain_count: Int) {
+  layouts = found
+    .filter(solution => solution.bare() == board.exposed_on(date))
+    .map(solution => solution.layout(@pieces.size))
+  expect layouts.size == plain_count and Set.of(layouts).size == plain_count
+  expect layouts.all(layout => puzzle.is_solution(@placements, date, layout))
+}
+
+test "a small memo loses nothing on the whole board, with both markers" {
+  set_time_limit(120s)
+  whole = Puzzle.new(samples.large_pieces())
+  dates = calendar.dates()
+  counts = plain.solution_counts(whole.pieces, dates.map(date => (date.month, date.day)))
+  for (dead_ends, entries, solutions) in [(1, 1, 1), (7, 500, 2), (500, 7, 16)] {
+    var memo = Memo.new(memo.Room { dead_ends, entries, solutions }, whole.search.rows())
+    found = whole.solutions_from(whole.start(), edit memo)
+    for index, date in dates { whole.expect_solutions(found, date, counts[index]) }
+  }
+}
+
+// The day is left bare beforehand, and the month by the search, which keeps a run short.
+test "a small memo loses nothing with invented pieces" (seed: u64, date: Date) {
+  set_time_limit(120s)
+  var rng = random.new(seed), memo = any_memo()
+  whole = Puzzle.new(invent.pieces(edit rng))
+  start = whole.start().after(columns.day_marker | board.only(board.day_square(date.day)))
+  plain_count = plain.solution_counts(whole.pieces, [(date.month, date.day)])[0]
+  whole.expect_solutions(whole.solutions_from(start, edit memo), date, plain_count)
 }

@@ -1,5 +1,4 @@
 // The shape of a piece, and the places where it fits. A piece may be turned and flipped over.
-import lemmas
 import ./board { Cell, Squares }
 
 part proofs/shape

@@ -160,7 +160,12 @@ proof fn a_pose_has_one_placement(cells: [Cell], pose: Pose, a: Squares, b: Squa
   require lies_on(cells, pose, a), lies_on(cells, pose, b)
   claim a == b
 
-  lemmas.same_bits_are_equal(a, b)
+  the_bits_tell_the_squares(a, b)
+}
+
+proof fn the_bits_tell_the_squares(a: Squares, b: Squares) {
+  require every place in 0..64 { has_bit(a, place) == has_bit(b, place) }
+  claim a == b by bits
 }
 
 spec fn is_placed(way: Shape, anchor: Int, squares: Squares) -> Bool {

@@ -211,15 +211,15 @@ fn stencil_of(placements: [Squares]) -> Stencil {
     if squares >> anchor != lane_shape {
       (lane, lane_shape) = (lane + 1, squares >> anchor)
       if lane == max_orientations { panic("a piece's placements come by orientation") }
+      spec without_lane = stencil
       stencil.set_shape(lane, lane_shape)
+      proof a_new_lane_loses_nothing(without_lane, stencil, placements[..done], lane)
     }
 
     spec before = stencil
     stencil.add_anchors(lane, u64(1) << anchor)
     prove stencil.lane(lane).has(squares)
-    prove every earlier in placements[..done] { stencil.has(earlier, lane + 1) } by {
-      more_anchors_lose_nothing(before, stencil, earlier, lane + 1)
-    }
+    proof more_anchors_lose_nothing(before, stencil, placements[..done], lane + 1)
   }
 
   stencil
@@ -268,7 +268,7 @@ fn steps_of(shape: Squares) -> Steps {
 
 fn Stencil.add_anchors(edit self, lane: Int, anchors: Squares) {
   require 0 <= lane < lane_count
-  claim @steps == old @steps
+  claim @has_lanes_of(old self)
   claim every window in 0..window_count {
     every k in 0..lane_count {
       @anchors[window][k]

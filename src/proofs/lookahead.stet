@@ -81,16 +81,37 @@ spec fn has_stencils(stencils: Stencils, placements: [List<Squares>], count: Int
   }
 }
 
-proof fn more_anchors_lose_nothing(before: Stencil, after: Stencil, squares: Squares, lanes: Int) {
-  require before.has(squares, lanes), after.steps == before.steps
-  require every window in 0..window_count {
-    every k in 0..lane_count { before.anchors[window][k] & ~after.anchors[window][k] == 0 }
+// Each lane has the same shape as the other's, and at least its anchors.
+spec fn Stencil.has_lanes_of(self, other: Stencil) -> Bool {
+  @steps == other.steps and every window in 0..window_count {
+    every k in 0..lane_count { other.anchors[window][k] & ~@anchors[window][k] == 0 }
   }
+}
 
-  claim after.has(squares, lanes)
+proof fn a_new_lane_loses_nothing(
+  before: Stencil,
+  after: Stencil,
+  placements: [Squares],
+  lane: Int,
+) {
+  require before.has_all(placements, lane)
+  require every k in 0..lane_count { k == lane or after.lane(k) == before.lane(k) }
+  claim after.has_all(placements, lane + 1)
+}
 
-  prove every k in 0..lane_count {
-    if before.lane(k).has(squares) { after.lane(k).has(squares) }
+proof fn more_anchors_lose_nothing(
+  before: Stencil,
+  after: Stencil,
+  placements: [Squares],
+  lanes: Int,
+) {
+  require before.has_all(placements, lanes), after.has_lanes_of(before)
+  claim after.has_all(placements, lanes)
+
+  prove every squares in placements {
+    every k in 0..lane_count {
+      if before.lane(k).has(squares) { after.lane(k).has(squares) }
+    }
   } by {
     lane_loses_nothing(before.lane(k), after.lane(k), squares)
   }

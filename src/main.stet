@@ -17,6 +17,29 @@ data Options {
 Options is cli.Cli
 
 fn main() -> u8 {
+  // It looks for a set with the seed and the tries that were asked for.
+  claim after cli.read<Options>(_, _, _, _, _) returned _ { design.first_survivor called }
+  claim before design.first_survivor(seed, tries, _) {
+    any cli.read<Options>(_, _, _, _, _) returned asked {
+      tries == asked.tries and (asked.seed is none or asked.seed == seed)
+    }
+  }
+
+  // All that it prints is the survivor's report, under the seed that it came from.
+  claim before report.of(seed, reported) {
+    any design.first_survivor(tried, _, _) returned found {
+      tried == seed and found is some(survivor) and identical(survivor, reported)
+    }
+  }
+
+  claim before Console.print(printed) {
+    any report.of(_, _) returned text { printed == text.trim_end() }
+  }
+
+  // A survivor is always printed, and with none, it fails and prints no pieces.
+  claim if design.first_survivor returned some(_) { result == 0 and Console.print.calls.size == 1 }
+  claim if design.first_survivor returned none { result == 1 and Console.print never called }
+
   options = cli.read<Options>("calendar-puzzle") catch e { return cli.report(e) }
   seed = options.seed else u64(Random.below(1_000_000_000))  // This is short enough to write down.
   threads = options.threads else cores.count()

@@ -63,3 +63,28 @@ pub fn slot(month: Month, day: Day) -> Int { (month - 1) * 31 + day - 1 }
 pub spec fn is_earlier(a: Date, b: Date) -> Bool {
   a.month < b.month or (a.month == b.month and a.day < b.day)
 }
+
+// Each solution that a date gains adds just one to the total, so none is left out or added twice.
+pub proof fn each_date_is_in_the_total_once(before: Tally, after: Tally, changed: Date) {
+  require differ_only_on(before, after, changed)
+  claim after.total() - before.total() == after.solutions_on(changed) - before.solutions_on(changed)
+
+  sums_differ_only_on(before, after, changed, calendar.dates())
+}
+
+spec fn differ_only_on(before: Tally, after: Tally, changed: Date) -> Bool {
+  every date: Date {
+    date == changed or after.solutions_on(date) == before.solutions_on(date)
+  }
+}
+
+proof fn sums_differ_only_on(before: Tally, after: Tally, changed: Date, dates: [Date]) {
+  require differ_only_on(before, after, changed)
+  decreases dates.size
+  claim dates.sum(date => after.solutions_on(date)) - dates.sum(date => before.solutions_on(date))
+    == dates.count_of(changed) * (after.solutions_on(changed) - before.solutions_on(changed))
+
+  if not dates.is_empty() {
+    sums_differ_only_on(before, after, changed, dates[..dates.size - 1])
+  }
+}

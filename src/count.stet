@@ -68,6 +68,11 @@ pub fn every_solution(problem: Puzzle, threads: ThreadCount) -> Census {
     result.tally.solutions_on(date) == model.solutions_on(problem.placements, date)
   }
 
+  // Each thread has dozens of prefixes to claim, unless the cut has reached the solutions.
+  claim before share_out(_, cut, sharers, _) {
+    sharers == threads and (cut.size >= 64 * threads or every prefix in cut { prefix.open == 0 })
+  }
+
   var prefixes = problem.search.prefixes(problem.start(), prefixes_per_thread * threads)
   spec unsorted = prefixes
   prefixes.sort_by(prefix => prefix.open)  // Those that have used the same pieces come together.

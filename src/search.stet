@@ -117,6 +117,7 @@ pub simd fn Search.each_solution(
 // none does. Each solution lies below exactly one of them.
 pub simd fn Search.prefixes(self, start: Position, wanted: Int) -> List<Position> {
   proved require @is_at_rest() and @can_start_at(start)
+  claim result.size >= wanted or every prefix in result { prefix.open == 0 }
   claim every prefix in result { @can_start_at(prefix) }
   claim every bare: Squares {
     endings_of(result, @rows(), bare) == start.endings(@rows(), bare)

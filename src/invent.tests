@@ -15,7 +15,7 @@ test "a set has eight different pieces that hold together, and cover 41 squares"
   var rng = random.new(seed)
   set = pieces(edit rng)
   expect set.size == 8 and set.sum(piece => piece.cells.size) == 41
-  expect set.all(piece => is_in_one_piece(piece.cells))
+  expect set.all(piece => 4 <= piece.cells.size <= 6 and is_in_one_piece(piece.cells))
   expect Set.of(set.map(piece => piece.placements().sorted())).size == 8
 }
 

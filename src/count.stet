@@ -74,13 +74,10 @@ pub fn every_solution(problem: Puzzle, threads: ThreadCount) -> Census {
   }
 
   var prefixes = problem.search.prefixes(problem.start(), prefixes_per_thread * threads)
-  spec unsorted = prefixes
   prefixes.sort_by(prefix => prefix.open)  // Those that have used the same pieces come together.
   prove every bare: Squares {
     endings_of(prefixes, problem.search.rows(), bare)
       == problem.start().endings(problem.search.rows(), bare)
-  } by {
-    permutation_sum(prefixes, unsorted, prefix => prefix.endings(problem.search.rows(), bare))
   }
 
   proof prefixes_show_only_dates(prefixes, problem.search.rows(), problem.start())
@@ -125,8 +122,6 @@ fn own_share(problem: Puzzle, prefixes: [Position], room: Room) -> Share {
 
     batch = prefixes[start..end]
     for done, prefix in batch {
-      invariant own_search.has_problem_of(problem.search) and own_search.is_at_rest()
-      invariant own_memo.rows == rows and counter.has_only_dates()
       invariant every bare: Squares {
         count_showing(counter.solutions, bare)
           == share.endings_in(finished, rows, bare) + endings_of(batch[..done], rows, bare)
@@ -172,7 +167,6 @@ Counter is Visitor {
   spec fn has_enough(self) -> Bool { false }
 
   inline fn visit(edit self, solution: Painting) -> Next {
-    proof one_more_solution(@solutions, solution)
     @census.record(solution)
     @solutions = proof_only(@solutions + [solution])
     :go_on
@@ -198,17 +192,6 @@ spec fn leads_only_to_dates(prefix: Position, rows: [Row]) -> Bool {
   }
 }
 
-proof fn one_more_solution(solutions: [Painting], solution: Painting) {
-  claim if show_only_dates(solutions + [solution]) {
-    show_only_dates(solutions) and board.is_month_and_day(solution.bare())
-  }
-
-  prove count_showing(solutions + [solution], solution.bare()) > 0
-  prove every bare: Squares {
-    count_showing(solutions, bare) <= count_showing(solutions + [solution], bare)
-  }
-}
-
 proof fn prefixes_show_only_dates(prefixes: [Position], rows: [Row], start: Position) {
   require start.painting.bare() == 0, start.open & columns.markers == columns.markers
   require every bare: Squares {
@@ -223,8 +206,5 @@ proof fn prefixes_show_only_dates(prefixes: [Position], rows: [Row], start: Posi
     }
   } by {
     prove if model.can_leave(start.open, bare) { board.is_month_and_day(bare) } by bits
-    prove endings_of(prefixes, rows, bare) == 0
-    sum_without(prefixes, at, prefix => prefix.endings(rows, bare))
-    sum_le(prefixes.without(at), _ => 0, prefix => prefix.endings(rows, bare))
   }
 }

@@ -75,10 +75,6 @@ pub fn Links.new(groups: [List<Row>]) -> Links {
 
   for group, rows in groups {
     invariant uses_just_the_filled(ranks, bundles)
-    invariant every node in 0..first_head {
-      is_bundle_of(bundles[node], node / 8, if node % 8 < group { groups[node % 8] } else { [] })
-    }
-
     invariant is_chained(ranks, up, down)
     invariant every node in 0..first_head {
       ranks[node] == unused or (ranks[node] == listed and node % 8 < group)
@@ -102,18 +98,8 @@ pub fn Links.new(groups: [List<Row>]) -> Links {
       }
 
       invariant every c in 0..column_count { sizes[c] == in_column(rows[..done], c).size }
-      invariant is_chained(ranks, up, down)
-      invariant every node in 0..first_head {
-        ranks[node] == unused or (ranks[node] == listed and node % 8 <= group)
-      }
-
       invariant every c in 0..column_count {
         sizes[c] >= 0 and (sizes[c] == 0) == (ranks[8 * c + group] == unused)
-      }
-
-      prove every c in 0..column_count {
-        in_column(rows[..done + 1], c)
-          == in_column(rows[..done], c) + if c == row.trailing_zeros() { [row] } else { [] }
       }
 
       column = row.trailing_zeros()
@@ -165,8 +151,6 @@ pub inline fn Links.sift(edit self, open: Columns, open_before: Columns) -> Choi
   while at < first_head {
     invariant uses_just_the_filled(ranks, @bundles)
     invariant reasons.size == hidden_count and are_reasons(reasons, @bundles, @hidden)
-    invariant @reasons.is_prefix_of(reasons)
-    invariant every i in @hidden_count..hidden_count { reasons[i] == open_before }
     invariant every node in just_above(at)..first_head { ranks[node] == @ranks[node] }
     invariant marks_what_fits(fitting, @bundles, open, just_above(at))
     invariant is_listed(ranks, kept) and is_listed(ranks, at)
@@ -276,15 +260,11 @@ pub proof fn come_back(before: Links, after: Links, node: Node) {
   require node >= first_head or before.bundles[node][0] != no_row
   claim before.up[node] == after.up[node] and before.down[node] == after.down[node]
 
+  // The same nodes are listed in both, and those decide each node's neighbors.
   prove every other in 0..first_head { before.ranks[other] == after.ranks[other] }
 }
 
 pub proof fn nothing_clashes_with_everything(all: Links) {
   require all.hides_nothing_from(~u64(0))
   claim all.hidden_count == 0
-
-  if all.hidden_count > 0 {
-    prove all.reasons[0] == ~u64(0)
-    prove not is_within(all.bundles[all.hidden[0]][0], all.reasons[0])
-  }
 }

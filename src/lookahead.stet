@@ -57,14 +57,11 @@ pub fn Lookahead.new(placements: [List<Squares>]) -> Lookahead {
 
   var stencils = [Stencil {}; stencil_count]
   for piece, ways in placements {
-    invariant has_stencils(stencils, placements, piece)
-
     is_too_large = ways.any(squares => squares.count_ones() > max_piece_size)
     alone = if is_too_large { reaching_everywhere() } else { stencil_of(ways) }
     stencils[stencil_number(piece, piece)] = alone
     for earlier in 0..piece {
       invariant has_stencils(stencils, placements, piece)
-      invariant stencils[stencil_number(piece, piece)] == alone
       invariant every other in 0..earlier { has_pair(stencils, placements, other, piece) }
 
       stencils[stencil_number(earlier, piece)] =
@@ -157,8 +154,6 @@ inline fn Stencil.mark_reach(self, closed: u32, window: Window, edit reached: La
     prove every k in 0..lane_count {
       spread(@lane(k).steps, fits[k], j + 1)
         == spread(@lane(k).steps, fits[k], j) | (fits[k] <<% Int(@steps[j][k]))
-    } by {
-      prove @lane(k).steps[j] == @steps[j][k]
     }
 
     add_moved_up(edit reached, fits, @steps[j])

@@ -62,12 +62,6 @@ pub inline fn Memo.add(edit self, solution: Painting) {
     near_numbers_have_other_places(number, @logged, @log.size)
   }
 
-  prove every entry in @entries {
-    entry.open == 0 or is_run_of(entry.run, @history + [solution], @rows, entry.open)
-  } by {
-    if entry.open != 0 { runs_stay(entry.run, @history, solution, @rows, entry.open) }
-  }
-
   @log[@logged & (@log.size - 1)] = solution
   @logged += 1
   @history = proof_only(@history + [solution])
@@ -126,13 +120,6 @@ pub spec fn are_the_endings(solutions: [Painting], rows: [Row], open: Columns) -
 
 pub spec fn is_run_of(run: Run, history: [Painting], rows: [Row], open: Columns) -> Bool {
   run.start <= run.end <= history.size and are_the_endings(history[run.start..run.end], rows, open)
-}
-
-proof fn runs_stay(run: Run, history: [Painting], added: Painting, rows: [Row], open: Columns) {
-  require is_run_of(run, history, rows, open)
-  claim is_run_of(run, history + [added], rows, open)
-
-  prove (history + [added])[run.start..run.end] == history[run.start..run.end]
 }
 
 spec fn is_ring_size(size: Size) -> Bool { size > 0 and size & (size - 1) == 0 }

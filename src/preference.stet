@@ -30,6 +30,7 @@ pub fn choose(placements: [List<Squares>], take solutions: List<Layout>) -> Layo
   }
 
   while solutions.size > 1 {
+    // The move that's chosen is in some solution, so that one stays.
     invariant not solutions.is_empty()
 
     goal = goals.min_by(goal => moves.count(move => move.overlaps(goal)))

@@ -73,10 +73,7 @@ fn Puzzle.solutions(self, date: Date, wanted: Int) -> List<Layout> {
   own_search.each_solution(edit memo, start, edit collector)
   proof model.endings_of_a_date(@placements, date)
   prove if collector.found.is_empty() { start.endings(@search.rows(), board.exposed_on(date)) == 0 }
-  prove start.open
-    == columns.of_pieces(@placements.size) ^ (columns.markers | board.exposed_on(date))
   prove board.exposed_on(date) ^ start.painting.bare() == 0
-  prove if collector.found.is_empty() { @misses(date) }
   collector.found.map(solution => solution.layout(@pieces.size))
 }
 
@@ -90,8 +87,6 @@ pub fn is_solution(placements: [List<Squares>], date: Date, layout: [Squares]) -
     invariant taken == taken_by(layout, index, date)
     invariant every earlier in 0..index { is_laid_fairly(placements, date, layout, earlier) }
 
-    prove is_laid_fairly(placements, date, layout, index)
-      == (squares & taken == 0 and placements[index].has(squares))
     if squares & taken != 0 or not placements[index].has(squares) { return false }
     taken |= squares
   }

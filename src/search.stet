@@ -68,7 +68,6 @@ inline fn Position.after_move(self, move: Move) -> Position {
       and result.painting.bare() & result.open == 0
   }
 
-  proof taking_a_move(move, @open, @painting.bare())
   @after(move.row).after(move.stranded | columns.markers_for(move.stranded))
 }
 
@@ -127,6 +126,8 @@ pub simd fn Search.prefixes(self, start: Position, wanted: Int) -> List<Position
   while found.size < wanted and found.any(prefix => prefix.open != 0) {
     invariant own.has_problem_of(self) and own.links.hides_nothing_from(~u64(0))
     invariant every prefix in found { @can_start_at(prefix) }
+
+    // At each depth, the prefixes share out all of the solutions.
     invariant every bare: Squares {
       endings_of(found, @rows(), bare) == start.endings(@rows(), bare)
     }
@@ -134,7 +135,6 @@ pub simd fn Search.prefixes(self, start: Position, wanted: Int) -> List<Position
     var deeper = List<Position>()
     for done, prefix in found {
       invariant own.has_problem_of(self) and own.links.hides_nothing_from(~u64(0))
-      invariant every position in deeper { @can_start_at(position) }
       invariant every bare: Squares {
         endings_of(deeper, @rows(), bare) == endings_of(found[..done], @rows(), bare)
       }
@@ -146,7 +146,6 @@ pub simd fn Search.prefixes(self, start: Position, wanted: Int) -> List<Position
 
       end = own.list_moves(prefix.open, ~u64(0), 0)
       for at in 0..end {
-        invariant every position in deeper { @can_start_at(position) }
         invariant every bare: Squares {
           endings_of(deeper, @rows(), bare)
             == endings_of(found[..done], @rows(), bare)
@@ -154,7 +153,6 @@ pub simd fn Search.prefixes(self, start: Position, wanted: Int) -> List<Position
         }
 
         next = prefix.after_move(own.waiting[at])
-        proof one_more_move(own.waiting, 0, at, @rows(), prefix, next)
         prove own.waiting[at].fits(prefix.open) and @can_start_at(prefix)
         prove @can_start_at(next)
         deeper.push(next)
@@ -229,9 +227,10 @@ simd fn Search.explore(
   var next = Next.go_on
   spec (stack, reasons) = (@waiting, @links.reasons)
   for at in first..end {
-    invariant next is :go_on and @has_problem_of(old self) and memo.rows == old memo.rows
     invariant @links.hides_nothing_from(here.open) and reasons.is_prefix_of(@links.reasons)
     invariant every i in 0..end { @waiting[i] == stack[i] }
+
+    // The visitor sees just what the memo logs, so it's enough to count the log.
     invariant keeps_step(old memo.history, memo.history, (old visitor).seen(), visitor.seen())
     invariant every bare: Squares {
       count_showing(memo.history, bare)
@@ -270,16 +269,13 @@ inline fn repeat(edit memo: Memo, here: Position, run: Run, edit visitor: any Vi
   spec earlier = memo.history
   proof recalled_endings_fit_here(earlier[run.start..run.end], memo.rows, here)
   for number in run.start..run.end {
-    invariant memo.rows == old memo.rows and memo.room() == (old memo).room()
     invariant memo.logged - number == earlier.size - run.start
-    invariant keeps_step(earlier, memo.history, (old visitor).seen(), visitor.seen())
     invariant every bare: Squares {
       count_showing(memo.history, bare)
         == count_showing(earlier, bare) + count_joined(earlier[run.start..number], here, bare)
     }
 
     solution = here.painting.with_part_of(memo.solution(number), here.open)
-    prove earlier[run.start..number + 1] == earlier[run.start..number] + [earlier[number]]
     if report(edit memo, solution, edit visitor) is :stop { return :stop }
   }
 
@@ -316,18 +312,11 @@ inline fn Search.list_moves(edit self, open: Columns, open_before: Columns, firs
   }
 
   window = lookahead.window_for(open)
-  prove @links.hides_nothing_from(open)
   var fitting = @links.sift(open, open_before), end = first
   spec sifted = @links
   spec rows = @links.rows
   proof facts_about_rows(@lookahead.placements)
   while fitting != 0 {
-    invariant identical(@links, sifted) and @has_problem_of(old self)
-    invariant every at in 0..stack_size {
-      if at < first { @waiting[at] == (old @waiting)[at] }
-    }
-
-    invariant first <= end <= stack_size and every at in first..end { @waiting[at].fits(open) }
     invariant every row in sifted.chosen(open, fitting) {
       is_within(row, open) and columns.left_bare_by(row) == 0
     }

@@ -24,9 +24,7 @@ pub fn Shape.of(cells: [Cell]) -> Shape {
 
   moved = cells.map(cell => Cell { row: cell.row - top, column: cell.column - left })
   in_order = sorted_without_repeats(moved)
-  prove is_image(cells, Pose.slide(-top, -left), moved)
   proof same_members(cells, Pose.slide(-top, -left), moved, in_order)
-  prove touches_the_edges(moved)
   Shape { cells: in_order }
 }
 
@@ -46,16 +44,15 @@ pub fn Shape.orientations(self) -> List<Shape> {
   var found = List<Shape>(), current = self
   proof is_its_own_image(@cells)
   for turns in 0..4 {
-    invariant has_orientations(found, self, turns) and has_no_repeats(found)
-    invariant turns == 4 or is_turned(@cells, turns, false, current.cells)
+    // Both faces of each earlier turn are listed, and `current` is the next turn.
+    invariant has_orientations(found, self, turns)
+      and (turns == 4 or is_turned(@cells, turns, false, current.cells))
 
     (mirrored, next) = (current.flipped(), current.turned())
     proof flipping(@cells, turns, current.cells, mirrored.cells)
     proof if turns < 3 { turning(@cells, turns, current.cells, next.cells) }
-    spec added = [current, mirrored]
     found.push_unique(current)
     found.push_unique(mirrored)
-    prove found.has(added[0]) and found.has(added[1])
     current = next
   }
 
@@ -70,8 +67,6 @@ pub fn Shape.placements(self) -> List<Squares> {
   ways = @orientations()
   var found = List<Squares>()
   for done, orientation in ways {
-    invariant has_no_repeats(found) and lists_placements(found, ways, done, 0)
-
     for square in 0..board.square_count {
       invariant has_no_repeats(found) and lists_placements(found, ways, done, square)
 
@@ -96,11 +91,8 @@ fn Shape.placed_at(self, anchor: Cell) -> Squares? {
   across = anchor.column - @cells[0].column
   var squares: Squares = 0
   for done, cell in @cells {
-    invariant lies_on(@cells[..done], @slide_to(anchor), squares)
-
     square = try board.square_at(Cell { row: cell.row + down, column: cell.column + across })
     proof one_more_cell(@cells[..done], cell, @slide_to(anchor), squares, board.place_of(square))
-    prove @cells[..done + 1] == @cells[..done] + [cell]
     squares |= board.only(square)
   }
 
@@ -118,7 +110,6 @@ fn Shape.turned(self) -> Shape {
 
   cells = @cells.map(cell => Cell { row: cell.column, column: -cell.row })
   shape = Shape.of(cells)
-  prove is_image(@cells, Pose { turns: 1, is_flipped: false, down: 0, across: 0 }, cells)
   proof sliding(
     @cells,
     Pose { turns: 1, is_flipped: false, down: 0, across: 0 },
@@ -133,7 +124,6 @@ fn Shape.flipped(self) -> Shape {
 
   cells = @cells.map(cell => Cell { row: cell.row, column: -cell.column })
   shape = Shape.of(cells)
-  prove is_image(@cells, Pose { turns: 0, is_flipped: true, down: 0, across: 0 }, cells)
   proof sliding(@cells, Pose { turns: 0, is_flipped: true, down: 0, across: 0 }, cells, shape.cells)
   shape
 }

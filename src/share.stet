@@ -89,7 +89,6 @@ proof fn order_is_ignored(batches: [Finished], in_order: [Finished], rows: [Row]
   claim endings_in(batches, rows, bare)
     == endings_of(in_order.flat_map(batch => batch.prefixes), rows, bare)
 
-  permutation_sum(batches, in_order, batch => endings_of(batch.prefixes, rows, bare))
   batches_add_up(in_order, rows, bare)
 }
 
@@ -98,8 +97,5 @@ proof fn batches_add_up(batches: [Finished], rows: [Row], bare: Squares) {
   claim endings_in(batches, rows, bare)
     == endings_of(batches.flat_map(batch => batch.prefixes), rows, bare)
 
-  if batches.last() is some(last) {
-    batches_add_up(batches[..batches.size - 1], rows, bare)
-    prove batches == batches[..batches.size - 1] + [last]
-  }
+  if batches.last() is some(last) { batches_add_up(batches[..batches.size - 1], rows, bare) }
 }

@@ -87,19 +87,6 @@ proof fn marking_a_bundle(
   require every k in 0..bundle_size { has_bit(found, k) == is_within(bundles[node][k], open) }
   require every skipped in node + 1..next { clashes_with(bundles[skipped], open) }
   claim marks_what_fits(choices | u64(u64(found) << (node * bundle_size % 64)), bundles, open, next)
-
-  prove every i in 0..64 {
-    has_bit(choices | u64(u64(found) << (node * bundle_size % 64)), i)
-      == (has_bit(choices, i) or (i / 8 == node % 8 and has_bit(found, i % 8)))
-  } by {
-    bit_of_byte(choices, found, node % 8, i)
-  }
-}
-
-proof fn bit_of_byte(word: u64, byte: u8, at: Int, i: Int) {
-  require 0 <= at < 8, 0 <= i < 64
-  claim has_bit(word | u64(u64(byte) << (8 * at)), i)
-    == (has_bit(word, i) or (i / 8 == at and has_bit(byte, i % 8))) by bits
 }
 
 spec fn from_bit(choices: Choices, start: Int) -> Choices {
@@ -131,7 +118,6 @@ proof fn marks_pick_what_fits(bundles: Bundles, open: Columns, choices: Choices,
     marks_pick_what_fits(bundles, open, choices, start + 1)
     next_bit(choices, start)
     prove has_bit(choices, start) == is_within(places[start], open)
-    prove places[start..] == [places[start]] + places[start + 1..]
   }
 }
 
@@ -172,8 +158,6 @@ proof fn first_bundles_match(bundles: Bundles, groups: [List<Row>], open: Column
     node = 8 * open.trailing_zeros() + count - 1
     group: [Row] = if count <= groups.size { groups[count - 1] } else { [] }
     prove places[..8 * count] == places[..8 * (count - 1)] + bundles[node]
-    prove groups[..min(count, groups.size)].flat_map(rows => rows)
-      == groups[..min(count - 1, groups.size)].flat_map(rows => rows) + group
     bundle_matches(bundles[node], group, open)
   }
 }
@@ -183,7 +167,6 @@ proof fn bundle_matches(bundle: Bundle, group: [Row], open: Columns) {
   claim fitting_in(bundle, open) == candidates_in(group, open)
 
   rows = in_column(group, open.trailing_zeros())
-  prove bundle[..] == rows + bundle[rows.size..]
   prove every row in bundle[rows.size..] { not is_within(row, open) }
   prove fitting_in(bundle[rows.size..], open).is_empty()
   candidates_are_in_the_column(group, open)

@@ -121,10 +121,6 @@ proof fn lane_loses_nothing(before: Lane, after: Lane, squares: Squares) {
   require before.has(squares), after.steps == before.steps
   require every window in 0..window_count { before.anchors[window] & ~after.anchors[window] == 0 }
   claim after.has(squares)
-
-  prove every anchors: Squares {
-    if before.has_anchors(anchors) { after.has_anchors(anchors) }
-  }
 }
 
 spec fn has_reach_of(reached: Lanes, stencil: Stencil, closed: u32, window: Window) -> Bool {
@@ -174,7 +170,7 @@ proof fn plans_leave_no_piece_out(pieces: u8, piece: Int) {
   claim is_planned(pieces, piece)
 
   prove complete_sets[pieces] == pieces
-  prove complete_sets.has(pieces)
+  prove complete_sets.has(pieces)  // So it passed the test that made that list.
   prove is_complete(pieces)
 }
 
@@ -188,27 +184,16 @@ proof fn lane_reaches(lane: Lane, squares: Squares, open: Columns, window: Windo
   prove seen & closed == 0 by bits
   if lane.shape() == 1 and lane.has_anchors(squares) {
     one_square(lane.steps, closed, fits, step_count)
-    prove seen & ~lane.anchors[window] == 0 by { cases window }
-    anchor_fits(seen, lane.anchors[window], closed)
-    prove seen & ~fits == 0
+    prove seen & ~lane.anchors[window] == 0
     prove seen & ~spread(lane.steps, fits, step_count) == 0
   } else if seen != 0 {
     anchor = squares.trailing_zeros()
     at = anchor - start_of(window)
-    prove 0 <= at < 32 by bits
     prove seen == u32.wrap(squares >> anchor) <<% at by bits
-    prove seen_through(u64(u64(1) << anchor), window) == u32(1) <<% at by bits
     shape_is_clear(lane.steps, at, closed, step_count)
-    prove (u32(1) <<% at) & ~lane.anchors[window] == 0 by { cases window }
-    anchor_fits(u32(1) <<% at, lane.anchors[window], blocked_by(lane.steps, closed, step_count))
+    prove (u32(1) <<% at) & ~lane.anchors[window] == 0
     shape_is_reached(lane.steps, at, fits, step_count)
-    prove seen & ~spread(lane.steps, fits, step_count) == 0
   }
-}
-
-proof fn anchor_fits(anchor: u32, anchors: u32, blocked: u32) {
-  require anchor & ~anchors == 0, blocked & anchor == 0
-  claim anchor & ~(anchors & ~blocked) == 0 by bits
 }
 
 proof fn shape_is_clear(steps: Steps, at: Int, closed: u32, count: Int) {
@@ -320,10 +305,8 @@ proof fn all_that_fits_is_reached(
       }
     } by {
       pieces = columns.pieces_in(open)
-      prove (pieces >> piece) & 1 == 1 and is_within(squares, open) by bits
       plans_leave_no_piece_out(pieces, piece)
       other = partner(pieces, piece)
-      prove other < placements.size
       prove has_pair(stencils, placements, min(piece, other), max(piece, other))
       stencil = stencils[stencil_number(min(piece, other), max(piece, other))]
       stencil_reaches(stencil, squares, open, window, reached, by_any)

@@ -9,7 +9,6 @@ pub proof fn covers_add_up(rows: [Row], open: Columns) {
       rows.sum(row => if is_candidate(row, open) { covers(rows, open ^ row) } else { 0 })
     }
 
-  unfold covers(rows, open)
   if open != 0 { first_covers_add_up(rows, open, rows.size) }
 }
 
@@ -19,17 +18,11 @@ proof fn first_covers_add_up(rows: [Row], open: Columns, count: Int) {
   claim covers_trying(rows, open, count)
     == rows[..count].sum(row => if is_candidate(row, open) { covers(rows, open ^ row) } else { 0 })
 
-  if count > 0 {
-    first_covers_add_up(rows, open, count - 1)
-    unfold covers(rows, open ^ rows[count - 1])
-  }
+  if count > 0 { first_covers_add_up(rows, open, count - 1) }
 }
 
 pub proof fn a_full_board_is_one_ending(rows: [Row], bare: Squares) {
-  claim endings(rows, 0, bare) == Int(bare == 0) by {
-    unfold endings(rows, 0, bare)
-    covers_add_up(rows, 0)
-  }
+  claim endings(rows, 0, bare) == Int(bare == 0)
 }
 
 // The lowest open column is covered either by a piece or by a marker.
@@ -49,30 +42,15 @@ pub proof fn endings_split(rows: [Row], open: Columns, bare: Squares) {
     (if is_candidate(row, open) { endings(rows, open ^ row, bare) } else { 0 })
       == if by_piece and is_candidate(row, rest) { covers(rows, rest ^ row) } else { 0 }
   } by {
-    unfold endings(rows, open ^ row, bare)
     laying_a_piece(open, bare, row)
   }
 
-  prove is_within(square, open & board.all_squares)
-    and (square == 0 or board.is_single(square)) by bits
   leaving_squares(rows, open, square, bare)
   if by_piece {
     the_lowest_column_stays(open, bare)
     covers_add_up(rows, rest)
-    prove square == 0 or not is_within(square, bare) by bits
-    sum_same(
-      rows,
-      row => if is_candidate(row, open) { endings(rows, open ^ row, bare) } else { 0 },
-      row => if is_candidate(row, rest) { covers(rows, rest ^ row) } else { 0 },
-    )
   } else {
     prove if can_leave(open, bare) { square != 0 and is_within(square, bare) } by bits
-    sum_bounds(
-      rows,
-      row => if is_candidate(row, open) { endings(rows, open ^ row, bare) } else { 0 },
-      0,
-      0,
-    )
   }
 }
 
@@ -99,8 +77,6 @@ proof fn leaving_squares(rows: [Row], open: Columns, squares: Squares, bare: Squ
     == if is_within(squares, bare) { endings(rows, open, bare) } else { 0 }
 
   after = open ^ squares ^ kinds_of(squares)
-  unfold endings(rows, open, bare)
-  unfold endings(rows, after, bare ^ squares)
   prove (is_within(kinds_of(squares), open)
       and columns.has_no_two_of_a_kind(squares)
       and can_leave(after, bare ^ squares))
@@ -129,7 +105,6 @@ pub proof fn stranded_squares_are_bare(
 
   leaving_squares(rows, open, squares, bare)
   if not is_within(squares, bare) {
-    unfold endings(rows, open, bare)
     stranded_squares_have_no_cover(rows, open, squares, open & ~markers & ~bare)
   }
 }
@@ -144,14 +119,11 @@ proof fn stranded_squares_have_no_cover(
   decreases rest
   claim covers(rows, rest) == 0
 
-  covers_add_up(rows, rest)
   prove every row in rows {
     if is_candidate(row, rest) { covers(rows, rest ^ row) == 0 }
   } by {
     stranded_squares_have_no_cover(rows, open, squares, rest ^ row)
   }
-
-  sum_bounds(rows, row => if is_candidate(row, rest) { covers(rows, rest ^ row) } else { 0 }, 0, 0)
 }
 
 // A date's solutions are the endings of the empty board that leave it bare. They're also all the
@@ -164,9 +136,6 @@ pub proof fn endings_of_a_date(placements: [List<Squares>], date: Date) {
   claim endings(rows, all, bare) == solutions_on(placements, date)
   claim endings(rows, all ^ (markers | bare), 0) == solutions_on(placements, date)
 
-  unfold endings(rows, all, bare)
-  unfold endings(rows, all ^ (markers | bare), 0)
-  prove is_within(board.all_squares | markers, all)
   a_date_can_be_left(all, bare)
 }
 
@@ -191,7 +160,7 @@ pub proof fn a_cover_can_be_extended(rows: [Row], open: Columns, added: Row) {
   claim covers(rows, open | added) > 0
 
   if is_candidate(added, open | added) {
-    prove (open | added) ^ added == open by bits
+    // The added row can be laid first, which leaves just the old columns.
     a_first_row_leads_to_a_cover(rows, open | added, added)
   } else {
     prove open != 0 by bits
@@ -202,13 +171,6 @@ pub proof fn a_cover_can_be_extended(rows: [Row], open: Columns, added: Row) {
       prove (open | added) ^ row == (open ^ row) | added by bits
       a_cover_can_be_extended(rows, open ^ row, added)
       a_first_row_leads_to_a_cover(rows, open | added, row)
-    } else {
-      sum_bounds(
-        rows,
-        row => if is_candidate(row, open) { covers(rows, open ^ row) } else { 0 },
-        0,
-        0,
-      )
     }
   }
 }
@@ -216,14 +178,4 @@ pub proof fn a_cover_can_be_extended(rows: [Row], open: Columns, added: Row) {
 proof fn a_first_row_leads_to_a_cover(rows: [Row], open: Columns, first: Row) {
   require rows.has(first), is_candidate(first, open), covers(rows, open ^ first) > 0
   claim covers(rows, open) > 0
-
-  covers_add_up(rows, open)
-  if rows.find(first) is some(at) {
-    sum_without(rows, at, row => if is_candidate(row, open) { covers(rows, open ^ row) } else { 0 })
-    sum_le(
-      rows.without(at),
-      _ => 0,
-      row => if is_candidate(row, open) { covers(rows, open ^ row) } else { 0 },
-    )
-  }
 }

@@ -60,10 +60,8 @@ proof fn first_pieces_are_a_cover(
   rows = model.rows_of(placements)
   if count == 0 {
     prove laid(layout, 0, date) == 0
-    model.covers_add_up(rows, 0)
   } else {
     piece = count - 1
-    prove is_laid_fairly(placements, date, layout, piece)
     first_pieces_are_a_cover(placements, date, layout, piece)
     one_more_piece(piece, layout[piece], taken_by(layout, piece, date), board.exposed_on(date))
     model.has_a_row(placements, piece, layout[piece])

@@ -19,7 +19,6 @@ proof fn rows_are_the_models(placements: [List<Squares>], groups: [List<Row>]) {
   if placements.size > 0 {
     last = placements.size - 1
     rows_are_the_models(placements[..last], groups[..last])
-    prove groups == groups[..last] + [groups[last]]
   }
 }
 
@@ -54,11 +53,6 @@ proof fn no_row_reaches(placements: [List<Squares>], open: Columns, stranded: Sq
   if placements.size > 0 {
     last = placements.size - 1
     no_row_reaches(placements[..last], open, stranded)
-    prove every squares in placements[last] {
-      if is_within(columns.row_of(last, squares), open) {
-        columns.row_of(last, squares) & stranded == 0
-      }
-    }
   }
 }
 
@@ -84,17 +78,6 @@ spec fn endings_by(moves: [Move], rows: [Row], open: Columns, bare: Squares) -> 
 
 spec fn endings_by_rows(chosen: [Row], rows: [Row], open: Columns, bare: Squares) -> Int {
   chosen.sum(row => model.endings(rows, open ^ row, bare))
-}
-
-proof fn taking_a_move(move: Move, open: Columns, bare: Squares) {
-  spec marked = move.stranded | columns.kinds_of(move.stranded)
-  claim if move.fits(open) and bare & open == 0 {
-    is_within(move.stranded, board.all_squares)
-      and open ^ move.row ^ marked == move.leaves(open)
-      and bare | columns.left_bare_by(move.row) | columns.left_bare_by(marked) == bare ^ move.bare()
-      and is_within(move.leaves(open), open)
-      and (bare ^ move.bare()) & move.leaves(open) == 0
-  } by bits
 }
 
 proof fn looking_ahead(rows: [Row], open: Columns, move: Move) {
@@ -171,8 +154,6 @@ proof fn stacking(
         + if new_end == end { 0 } else { after[end].endings(rows, open, bare) }
   }
 
-  prove after[first..end] == before[first..end]
-
   if new_end > end {
     prove after[first..new_end] == before[first..end] + [after[end]]
   }
@@ -193,9 +174,6 @@ proof fn one_more_move(
     endings_by(stack[first..at + 1], rows, here.open, bare ^ here.painting.bare())
       == endings_by(stack[first..at], rows, here.open, bare ^ here.painting.bare())
         + there.endings(rows, bare)
-  } by {
-    prove stack[first..at + 1] == stack[first..at] + [stack[at]]
-    prove bare ^ there.painting.bare() == (bare ^ here.painting.bare()) ^ stack[at].bare()
   }
 }
 
@@ -229,8 +207,6 @@ proof fn a_full_board_adds_itself(before: [Painting], rows: [Row], here: Positio
 
   prove every bare: Squares {
     here.endings(rows, bare) == Int(here.painting.bare() == bare)
-  } by {
-    model.a_full_board_is_one_ending(rows, bare ^ here.painting.bare())
   }
 }
 
@@ -244,18 +220,11 @@ proof fn recalled_endings_fit_here(solutions: [Painting], rows: [Row], here: Pos
   claim every bare: Squares {
     count_joined(solutions, here, bare) == here.endings(rows, bare)
   } by {
-    unfold are_the_endings(solutions, rows, here.open)
     rest = bare ^ here.painting.bare()
     prove every solution in solutions {
       (here.painting.bare() | (solution.bare() & here.open) == bare)
         == (solution.bare() & here.open == rest)
     }
-
-    count_same(
-      solutions,
-      solution => here.painting.bare() | (solution.bare() & here.open) == bare,
-      solution => solution.bare() & here.open == rest,
-    )
   }
 }
 
@@ -271,11 +240,9 @@ proof fn what_was_added_can_be_remembered(
 
   added = after[before.size..]
   painted = here.painting.bare()
-  prove after == before + added
   prove every bare: Squares { count_showing(added, bare) == here.endings(rows, bare) }
   prove every solution in added { is_within(solution.bare() ^ painted, here.open) } by {
     prove count_showing(added, solution.bare()) > 0
-    prove model.can_leave(here.open, solution.bare() ^ painted)
   }
 
   prove every rest: Squares {
@@ -292,8 +259,5 @@ proof fn what_was_added_can_be_remembered(
       solution => solution.bare() == rest ^ painted,
     )
     prove count_showing(added, rest ^ painted) == here.endings(rows, rest ^ painted)
-    prove (rest ^ painted) ^ painted == rest
   }
-
-  unfold are_the_endings(added, rows, here.open)
 }

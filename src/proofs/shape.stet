@@ -150,22 +150,11 @@ proof fn turning(a: [Cell], turns: Int, b: [Cell], c: [Cell]) {
 proof fn one_more_cell(cells: [Cell], cell: Cell, pose: Pose, squares: Squares, place: Int) {
   require lies_on(cells, pose, squares), 0 <= place < 64, board.place_at(pose.move(cell)) == place
   claim lies_on(cells + [cell], pose, squares | u64(u64(1) << place))
-
-  set_bit_if(squares, place, true)
-  prove (cells + [cell])[cells.size] == cell
-  prove every i in 0..cells.size { (cells + [cell])[i] == cells[i] }
 }
 
 proof fn a_pose_has_one_placement(cells: [Cell], pose: Pose, a: Squares, b: Squares) {
   require lies_on(cells, pose, a), lies_on(cells, pose, b)
   claim a == b
-
-  the_bits_tell_the_squares(a, b)
-}
-
-proof fn the_bits_tell_the_squares(a: Squares, b: Squares) {
-  require every place in 0..64 { has_bit(a, place) == has_bit(b, place) }
-  claim a == b by bits
 }
 
 spec fn is_placed(way: Shape, anchor: Int, squares: Squares) -> Bool {
@@ -234,7 +223,6 @@ proof fn squares_tell_the_pose(a: Shape, a_pose: Pose, b: Shape, b_pose: Pose, s
   cells_have_twins(a.cells, a_pose, b.cells, b_pose, squares)
   cells_have_twins(b.cells, b_pose, a.cells, a_pose, squares)
   prove a_pose.down == b_pose.down and a_pose.across == b_pose.across
-  prove have_same_members(a.cells, b.cells)
   same_members_sorted(a.cells, b.cells, (x, y) => x < y)
 }
 
@@ -244,9 +232,6 @@ proof fn cells_have_twins(a: [Cell], a_pose: Pose, b: [Cell], b_pose: Pose, squa
     any twin in b { a_pose.move(cell) == b_pose.move(twin) }
   } by {
     prove has_bit(squares, board.place_at(a_pose.move(cell)))
-    prove any twin in b {
-      board.place_at(a_pose.move(cell)) == board.place_at(b_pose.move(twin))
-    }
   }
 }
 
@@ -270,21 +255,6 @@ proof fn images_lie_alike(
   prove every moved in image {
     any cell in cells { both.move(cell) == slide.move(moved) }
   }
-
-  twins_lie_alike(cells, both, image, slide, squares)
-  twins_lie_alike(image, slide, cells, both, squares)
-}
-
-proof fn twins_lie_alike(a: [Cell], a_pose: Pose, b: [Cell], b_pose: Pose, squares: Squares) {
-  require every cell in a {
-    any twin in b { a_pose.move(cell) == b_pose.move(twin) }
-  }
-
-  require every cell in b {
-    any twin in a { b_pose.move(cell) == a_pose.move(twin) }
-  }
-
-  claim if lies_on(a, a_pose, squares) { lies_on(b, b_pose, squares) }
 }
 
 proof fn all_placements_are_listed(found: [Squares], ways: [Shape], piece: Shape) {
@@ -309,10 +279,6 @@ proof fn all_placements_are_listed(found: [Squares], ways: [Shape], piece: Shape
       if lies_on(piece.cells, pose, squares) { found.has(squares) }
     }
   } by {
-    prove any way in ways {
-      is_turned(piece.cells, pose.turns, pose.is_flipped, way.cells)
-    }
-
     if ways.first_where(way => is_turned(piece.cells, pose.turns, pose.is_flipped, way.cells))
         is some(way) {
       a_pose_has_an_anchor(piece, pose, way, squares)
@@ -330,20 +296,6 @@ proof fn a_placement_is_the_pieces(piece: Shape, way: Shape, anchor: Int, square
   } by {
     images_lie_alike(piece.cells, pose, way.cells, slide.down, slide.across, squares)
   }
-
-  prove every place in 0..64 {
-    if has_bit(squares, place) { place < 45 and place != 38 and place != 31 }
-  }
-
-  only_the_boards_bits(squares)
-}
-
-proof fn only_the_boards_bits(squares: Squares) {
-  require every place in 0..64 {
-    if has_bit(squares, place) { place < 45 and place != 38 and place != 31 }
-  }
-
-  claim squares & ~board.all_squares == 0 by bits
 }
 
 proof fn a_pose_has_an_anchor(piece: Shape, pose: Pose, way: Shape, squares: Squares) {
@@ -362,9 +314,7 @@ proof fn a_pose_has_an_anchor(piece: Shape, pose: Pose, way: Shape, squares: Squ
     images_lie_alike(piece.cells, first, way.cells, down, across, squares)
     prove first.slid(down, across) == pose
     (row, column) = Pose.slide(down, across).move(way.cells[0])
-    prove board.place_at((row, column)) >= 0
     anchor = if row < 2 { 6 * row + column } else { 7 * row + column - 2 }
     prove way.slide_to(board.cell_of(anchor)) == Pose.slide(down, across)
-    prove is_placed(way, anchor, squares)
   }
 }

@@ -46,28 +46,60 @@ and 3.3 MB.
 | search, lookahead, memo | The search and its prefixes, seeing dead ends early, and recalling endings |
 | painting, puzzle, preference | A solution, the rules that it keeps, and which one is printed |
 | invent, design | Growing pieces, and rejecting sets |
-| count, census, tally | The threads that claim prefixes, and each date's count and example |
+| count, share, census, tally | The threads, what each hands in, and each date's count and example |
 | picture, report, main | The drawings and the command |
+| model, proofs/ | The plain search that the claims are about, and the longer proofs |
 
 ## What's proved
-- Given the counts, no date has fewer solutions than the cruellest, and every earlier date has more.
-- The inner search, which exhausts a prefix and tallies its solutions, never allocates.
-- Prefix numbers are handed out in order, in batches, with none skipped or repeated.
-- Recording a solution adds one to its date and to no other, and adding two tallies loses nothing.
-- A set is kept only if the count finds a solution for each of the 366 dates.
+"The plain search" is `solutions_on` in src/model.stet. It takes one date, and tries every placement
+on the lowest open square, with no links, markers, lookahead, memo, prefixes or threads.
+
+- **Each date's count is the plain search's,** on any number of threads and in any order. That the
+  threads hand in every prefix once is checked on every count, and the rest is proved:
+  - The links offer each row that fits once, and come back as they were.
+  - The lookahead never strands a square that an unused piece can reach.
+  - The markers' subtraction agrees with looking at the months and the days separately.
+  - The memo gives back just what was logged, and what it recalls has the plain search's counts.
+  - The prefixes' counts add up to the whole, and their numbers go out with none skipped or repeated.
+  - A solution is tallied once, under the date that it shows, and adding tallies loses nothing.
+- **A puzzle's placements are all the ways to turn, flip and slide its pieces onto the board,** with
+  no others, and none twice.
+- **The set that's kept is the seed's first that misses no date.** Every set before it does miss
+  one, for which no layout at all keeps the rules. Failure is admitted only if all the tries miss one.
+- **The total, the cruellest day and its count are the plain search's.** Each date is in the total
+  once. No date has fewer solutions than the cruellest, and every earlier date has more. So the
+  number of threads can't change these, or the pieces.
+- **Solving a date comes back empty only if it has no solution,** which the cruellest day does have.
+- The command searches with the seed and the tries that it was given. It prints the survivor's
+  report once, or else prints no report and exits with 1.
+- The count's inner search, which exhausts a prefix and tallies its solutions, never allocates.
+- A count has at least 64 prefixes for each thread, unless the whole search is too small for that.
+
+### Where the proofs stop
+- They're about runs that finish. None says that the program never panics, or that it ends.
+- They follow how many solutions show each date, and not which piece lies where in one.
+- They don't cover inventing pieces, or turning the results into words and drawings.
+- The claims share the program's calendar, and its idea of which squares show a date.
+- They take Stet's threads and locks on trust.
 
 ## What's checked on every run
-One solution for each date, and the one that's printed, is checked against the rules: every piece is
-used once, in one of its placements, with no overlap, and only the date shows. Listing a piece's
-placements is only tested.
+If one of these fails, the command panics before it prints a puzzle.
+- The threads' shares are for the same pieces, and between them have each prefix exactly once.
+- One solution for each date, and the one that's printed, keeps the rules: every piece is used once,
+  in one of its placements, with no overlap, and only the date shows.
+- Each piece's placements fit in its eight lanes of the lookahead, and in the links' bundles.
 
 ## What's only tested
-- That the search, with its lookahead and its memo, finds every solution once, and that each lies
-  below exactly one prefix. The counts are compared with a plain search on one thread, and with the
-  24,405 solutions that are known for the classic A-Puzzle-A-Day pieces.
-- That a set is rejected only if it does miss a date.
+- That those checks pass. The threads are simulated in over a hundred orders, and test/run.sh runs
+  up to 256 real ones.
+- That the solutions which are counted are all valid and all different. That's tried with tiny memos,
+  on parts of the board and on the whole of it.
+- That the calendar, the board's labels and the plain search itself are right. The counts are
+  compared with a second plain search that has its own board (src/plain.tests), and with the 24,405
+  solutions that are known for the classic A-Puzzle-A-Day pieces.
+- Which of the cruellest day's solutions is printed, and that it's the same on any number of threads.
 - That the seeds from 0 to 199 print just what they did before the program was tuned (test/hunt.sh).
-- That a seed prints the same on any number of threads, and in whatever order they run.
-- That the pieces hold together and are all different.
-- That what's printed is what was counted. test/recount.py reads the drawings back, and works out
-  the total and the cruellest day with a search of its own.
+- That the pieces have four to six squares, hold together and are all different.
+- That the pieces are drawn as they are, and what's printed is what was counted. test/recount.py
+  reads the drawings back, and works out the total and the cruellest day with a search of its own.
+- That the lookahead does see dead ends, and the memo does recall. Times are measured by hand.

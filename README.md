@@ -36,7 +36,7 @@ board and the pieces, and solves the cruellest day, which is the one with the fe
 
 It exits with 1 if every set missed a date, and with 2 for a bad option. On four cores, the seeds
 from 0 to 199 take about 3.3 s in all. Seed 11 has the most solutions, 231,259, and takes 0.04 s
-and 3.3 MB.
+and 3.7 MB.
 
 ## How it works
 | File in src/ | What it has |

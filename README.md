@@ -73,7 +73,8 @@ on the lowest open square, with no links, markers, lookahead, memo, prefixes or 
 - The command searches with the seed and the tries that it was given. It prints the survivor's
   report once, or else prints no report and exits with 1.
 - The count's inner search, which exhausts a prefix and tallies its solutions, never allocates.
-- A count has at least 64 prefixes for each thread, unless the whole search is too small for that.
+- A count starts as many threads as `--threads` asks for. It has at least 64 prefixes for each,
+  unless the whole search is too small for that.
 
 ### Where the proofs stop
 - They're about runs that finish. None says that the program never panics, or that it ends.
@@ -102,4 +103,6 @@ If one of these fails, the command panics before it prints a puzzle.
 - That the pieces have four to six squares, hold together and are all different.
 - That the pieces are drawn as they are, and what's printed is what was counted. test/recount.py
   reads the drawings back, and works out the total and the cruellest day with a search of its own.
-- That the lookahead does see dead ends, and the memo does recall. Times are measured by hand.
+- That the lookahead does see dead ends, and the memo does recall.
+- Times are measured by hand. So is that the default is a thread for each core, and that they run
+  side by side.

@@ -98,6 +98,9 @@ fn share_out(problem: Puzzle, prefixes: [Position], threads: ThreadCount, room: 
       == endings_of(prefixes, problem.search.rows(), board.exposed_on(date))
   }
 
+  // Every thread comes for a share.
+  claim own_share.calls.size == threads
+
   nothing_yet = Share.empty(problem.placements)
   with Work = Ledger { prefix_count: prefixes.size, threads, handed_in: nothing_yet } {
     cores.each(threads, _ => Work.hand_in(own_share(problem, prefixes, room)))

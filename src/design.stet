@@ -43,6 +43,9 @@ pub fn first_survivor(seed: u64, tries: Tries, threads: ThreadCount) -> Design? 
 
   claim every number in 0..(result?.rejected else tries) { is_hopeless(seed, number) }
 
+  // Each count gets all of the threads.
+  claim before count.every_solution(_, given) { given == threads }
+
   var rng = random.new(seed)
   for rejected in 0..tries {
     invariant rejected == 0

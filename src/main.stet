@@ -25,6 +25,13 @@ fn main() -> u8 {
     }
   }
 
+  // It counts on as many threads as were asked for.
+  claim before design.first_survivor(_, _, threads) {
+    any cli.read<Options>(_, _, _, _, _) returned asked {
+      asked.threads is none or asked.threads == threads
+    }
+  }
+
   // All that it prints is the survivor's report, under the seed that it came from.
   claim before report.of(seed, reported) {
     any design.first_survivor(tried, _, _) returned found {

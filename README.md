@@ -74,7 +74,8 @@ on the lowest open square, with no links, markers, lookahead, memo, prefixes or 
   report once, or else prints no report and exits with 1.
 - The count's inner search, which exhausts a prefix and tallies its solutions, never allocates.
 - A count starts as many threads as `--threads` asks for. It has at least 64 prefixes for each,
-  unless the whole search is too small for that.
+  unless the whole search is too small for that. No batch of them is more than an even share of
+  those that are left.
 
 ### Where the proofs stop
 - They're about runs that finish. None says that the program never panics, or that it ends.

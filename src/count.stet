@@ -47,6 +47,12 @@ fn Ledger.claim_next(edit self) -> Batch? {
     result is none and @claimed == old @claimed
   }
 
+  // Nobody gets more than an even share of what's left, rounded up.
+  claim @threads == old @threads
+  claim if result is some(batch) {
+    (batch.end - batch.start - 1) * @threads < @prefix_count - batch.start
+  }
+
   if @claimed >= @prefix_count { return none }
   start = @claimed
   @claimed += (@prefix_count - start).ceil_div(2 * @threads)

@@ -70,8 +70,8 @@ on the lowest open square, with no links, markers, lookahead, memo, prefixes or 
   once. No date has fewer solutions than the cruellest, and every earlier date has more. So the
   number of threads can't change these, or the pieces.
 - **Solving a date comes back empty only if it has no solution,** which the cruellest day does have.
-- The command searches with the seed and the tries that it was given. It prints the survivor's
-  report once, or else prints no report and exits with 1.
+- Once it has accepted its options, the command searches with the seed and the tries that it was
+  given. It prints the survivor's report once, or else prints no report and exits with 1.
 - The count's inner search, which exhausts a prefix and tallies its solutions, never allocates.
 - A count starts as many threads as `--threads` asks for. It has at least 64 prefixes for each,
   unless the whole search is too small for that. No batch of them is more than an even share of

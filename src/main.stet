@@ -18,6 +18,7 @@ Options is cli.Cli
 
 fn main() -> u8 {
   // It looks for a set with the seed and the tries that were asked for.
+  claim cli.read<Options> called
   claim after cli.read<Options>(_, _, _, _, _) returned _ { design.first_survivor called }
   claim before design.first_survivor(seed, tries, _) {
     any cli.read<Options>(_, _, _, _, _) returned asked {

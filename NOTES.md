@@ -24,4 +24,5 @@
 - A piece has four, five or six squares, joined by their sides. No two in a set are alike, even when
   turned or flipped.
 - `--tries` only says when to give up. A seed's puzzle is the same for any number that reaches it.
-- A failure prints nothing on standard output.
+- A failure prints nothing on standard output, unless it's the printing that fails partway, as on a
+  full disk.

@@ -34,9 +34,9 @@ board and the pieces, and solves the cruellest day, which is the one with the fe
 | `--tries N` | How many sets to try, 1,000 by default. About one set in five works. |
 | `--threads N` | From 1 to 256, and one for each core by default. It never changes the output. |
 
-It exits with 1 if every set missed a date, and with 2 for a bad option. On four cores, the seeds
-from 0 to 199 take about 3.3 s in all. Seed 11 has the most solutions, 231,259, and takes 0.04 s
-and 3.7 MB.
+It exits with 1 if every set missed a date, with 2 for a bad option, and with 101 if it panics or
+can't write its output. On four cores, the seeds from 0 to 199 take about 3.3 s in all. Of those,
+seed 11 has the most solutions, 231,259, and takes 0.04 s and 3.7 MB.
 
 ## How it works
 | File in src/ | What it has |
@@ -81,7 +81,7 @@ on the lowest open square, with no links, markers, lookahead, memo, prefixes or 
 - They're about runs that finish. None says that the program never panics, or that it ends.
 - They follow how many solutions show each date, and not which piece lies where in one.
 - They don't cover inventing pieces, or turning the results into words and drawings.
-- The claims share the program's calendar, and its idea of which squares show a date.
+- The claims share the program's calendar and board, and its idea of which squares show a date.
 - They take Stet's threads and locks on trust.
 
 ## What's checked on every run

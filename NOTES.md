@@ -1,28 +1,38 @@
 # Notes
 
 ## Open questions
-- **Does "a plain single-threaded search" count mirror images apart?** Here two solutions differ if
-  some piece covers other squares. Turning a symmetric piece over in its place isn't a new solution.
-- **Is February 29 a date?** Here it is, so there are 366. The board can also show six days that
-  never come, such as February 30. A set needn't expose those, and no total includes them.
-- **Does "dancing links" mean Knuth's algorithm as he wrote it?** Here clashing rows are unlinked and
-  linked back in, but a node holds all of a piece's rows for a square, the squares are filled in a
-  fixed order, and a lookahead and a memo spare the links much of their work.
+None.
 
 ## Rules that must always hold
 1. The pieces that I saw out can expose every date of the year, February 29 included.
-2. Every solution is counted exactly once, so the totals match a plain search on one thread.
+2. Every count has each solution exactly once, so the totals match a plain search on one thread, and
+   the dates add up to the report's total.
 3. No day has fewer solutions than the cruellest, and of the days that tie it's the earliest.
-4. The solution that's printed works: each piece is used once, none overlaps another or the edge,
+4. A whole solution that's printed works: each piece is used once, none overlaps another or the edge,
    and only that day's month and number show.
 5. A seed gives me the same pieces, totals and cruellest day on any number of cores.
 6. If no set works, the command says so and fails. It never hands me a set that misses a date.
 7. A full count takes seconds: the inner search never allocates, and no core is left without work.
+8. Help never misleads me. The pieces drawn are all part of one real solution for that date, staying
+   pieces never move, and I'm never told to take off more than I must.
+9. A bigger hint only adds pieces to a smaller one, on any number of cores.
 
 ## Other rules
 - Pieces may be turned and flipped, so both faces of the wood get used.
+- Two solutions differ if some piece covers other squares. Turning a symmetric piece over in its
+  place isn't a new solution.
+- There are 366 dates. The board can also show six days that never come, such as February 30. A set
+  needn't expose those, no total includes them, and `--date` refuses them.
+- The search counts as dancing links, though it isn't Knuth's algorithm as he wrote it.
 - A piece has four, five or six squares, joined by their sides. No two in a set are alike, even when
   turned or flipped.
 - `--tries` only says when to give up. A seed's puzzle is the same for any number that reaches it.
+- Which solution is drawn depends only on the puzzle, the date and the staying pieces. For the
+  cruellest day with no staying piece, it's the report's.
+- In a `--placed` file, a tab, a capital letter or a byte-order mark is a wrong mark. A line with
+  only spaces and carriage returns is blank.
+- The file's rows are checked from the top, so a wrong row is named even if there aren't seven.
+- A file that can't be read or has wrong rows exits with 2 even if `--tries` would run out. A letter
+  can only be checked once there's a puzzle, so there running out comes first.
 - A failure prints nothing on standard output, unless it's the printing that fails partway, as on a
   full disk.

@@ -50,6 +50,14 @@ pub fn Puzzle.solve(self, date: Date) -> Layout? {
   layout
 }
 
+// Returns each of the date's solutions once, in the same order on every run.
+pub fn Puzzle.every_solution(self, date: Date) -> List<Layout> {
+  found = @solutions(date, Int.max_value())
+  for layout in found { @check(date, layout) }
+  if Set.of(found).size != found.size { panic("the search found a solution twice") }
+  found
+}
+
 pub fn Puzzle.check(self, date: Date, layout: [Squares]) {
   claim is_solution(@placements, date, layout)
 

@@ -18,6 +18,13 @@ test "a date is solved just if the plain search can solve it" {
   }
 }
 
+test "a date's list has as many solutions as the plain search counts" (seed: u64, date: Date) {
+  var rng = random.new(seed)
+  puzzle = Puzzle.new(invent.pieces(edit rng))
+  expect [puzzle.every_solution(date).size]
+    == plain.solution_counts(puzzle.pieces, [(date.month, date.day)])
+}
+
 fn Puzzle.solve_plainly(self, date: Date) -> Layout? {
   squares = List.filled_by(board.square_count, square => board.only(square))
   bare = squares.filter(square => square & board.exposed_on(date) == 0)

@@ -30,6 +30,15 @@ pub table month_name(month: Month) -> Str {
   12 => "December"
 }
 
+// Reads MM-DD, with two digits each. Returns none for anything else, or a date that never comes.
+pub fn parse(text: Str) -> Date? {
+  (month_digits, some(day_digits)) = text.cut('-') else return none
+  if month_digits.size != 2 or day_digits.size != 2 { return none }
+  month = try Month.of(try month_digits.parse_digits(10))
+  day = try Day.of(try day_digits.parse_digits(10))
+  if day <= days_in(month) { Date { month, day } } else { none }
+}
+
 // Returns every date, from January 1 to December 31.
 pub fn dates() -> List<Date> {
   claim every date: Date { result.has(date) }

@@ -1,20 +1,22 @@
-// calendar-puzzle [--seed N] [--tries N] [--threads N]
+// calendar-puzzle [--seed N] [--tries N] [--threads N] [--date MM-DD|all]
 import cli
 import cores
 import io
+import ./answer
 import ./count
 import ./design
 import ./report
 
 // Invents pieces that can expose every date on a calendar board, counts their solutions, and solves
-// the day that has the fewest.
+// the day that has the fewest, or any day that you ask for.
 data Options {
   seed: u64?,                   // the same seed gives the same puzzle (default: a random one)
   tries: design.Tries = 1000,   // how many sets of pieces to try before giving up
   threads: count.ThreadCount?,  // how many threads to use (default: one for each core)
-}
+  date: answer.Dates?,          // solve this date, or all of them, in place of the report
+} where date is none or seed is not none, "--date needs --seed"
 
-Options is cli.Cli
+Options is cli.Cli { date as "--date MM-DD" }
 
 fn main() -> u8 {
   // It looks for a set with the seed and the tries that were asked for.
@@ -58,6 +60,12 @@ fn main() -> u8 {
     "calendar-puzzle: with seed {seed} and --tries {options.tries}, every set missed a date",
   )
 
-  Console.print(report.of(seed, chosen).trim_end())
+  text = if options.date is some(dates) {
+    answer.of(chosen.puzzle, dates)
+  } else {
+    report.of(seed, chosen)
+  }
+
+  Console.print(text.trim_end())
   0
 }

@@ -20,6 +20,8 @@ test "it admits failure, and prints no pieces" with scenarios {
   message = "calendar-puzzle: with seed 7 and --tries 1, every set missed a date\n"
   with_tool(() => {
     expect run_command("--seed 7 --tries 1") == CommandResult { exit_code: 1, stderr: message }
+    expect run_command("--seed 7 --tries 1 --date 01-01")
+      == CommandResult { exit_code: 1, stderr: message }
   })
 }
 
@@ -29,5 +31,51 @@ test "a number that's out of range is refused" with scenarios {
     expect run_command("--tries 0") == refused("--tries must be at least 1")
     expect run_command("--threads 0") == refused("--threads must be 1 to 256")
     expect run_command("--threads 257") == refused("--threads must be 1 to 256")
+  })
+}
+
+fn printed(lines: Str) -> CommandResult { CommandResult { stdout: "{lines}\n" } }
+
+test "it solves the date that's asked for" with scenarios {
+  set_time_limit(120s)
+  expected = """
+    August 1 has 4 solutions.
+    ┌───────────┬───────────┐
+    │ h   h   h │ c   c   c │
+    │   ┌───┬───┤       ┌───┤
+    │ h │Aug│ d │ c   c │ f │
+    ├───┼───┘   └───────┤   └───┐
+    │ 1 │ d   d   d   d │ f   f │
+    ├───┴───────────────┼───┐   │
+    │ g   g   g   g   g │ e │ f │
+    ├───────┬───────┬───┘   │   │
+    │ b   b │ a   a │ e   e │ f │
+    │       │       └───┐   └───┤
+    │ b   b │ a   a   a │ e   e │
+    │       │   ┌───────┴───────┘
+    │ b   b │ a │
+    └───────┴───┘
+    """
+  with_tool(() => {
+    expect run_command("--seed 0 --date 08-01") == printed(expected)
+  })
+}
+
+test "the cruellest day gets the report's solution" with scenarios {
+  set_time_limit(120s)
+  drawing = seed_7.utf8_lossy().lines().last_items(15).join("\n")
+  with_tool(() => {
+    expect run_command("--seed 7 --date 10-06") == printed("October 6 has 1 solution.\n{drawing}")
+  })
+}
+
+test "a date has to exist, and needs a seed" with scenarios {
+  with_tool(() => {
+    for date in ["02-30", "13-01", "2-03", "ALL"] {
+      expect run_command("--seed 7 --date {date}")
+        == refused("--date must be all, or a date that exists, written as MM-DD")
+    }
+
+    expect run_command("--date 01-01") == refused("--date needs --seed")
   })
 }

@@ -1,6 +1,7 @@
 // What the command prints for --date. Nothing in it depends on the number of threads.
 import parallel
 import ./calendar { Date }
+import ./hint { Hint }
 import ./picture
 import ./preference
 import ./puzzle { Puzzle }
@@ -25,16 +26,20 @@ pub Dates is FromText {
   }
 }
 
-pub fn of(problem: Puzzle, dates: Dates) -> Text {
+pub fn of(problem: Puzzle, dates: Dates, more: Hint) -> Text {
   match dates {
-    :all => parallel.map(calendar.dates(), date => for_date(problem, date)).join("")
-    :only(date) => for_date(problem, date)
+    :all => parallel.map(calendar.dates(), date => for_date(problem, date, more)).join("")
+    :only(date) => for_date(problem, date, more)
   }
 }
 
-fn for_date(problem: Puzzle, date: Date) -> Text {
+fn for_date(problem: Puzzle, date: Date, more: Hint) -> Text {
   solutions = problem.every_solution(date)
   layout =
     preference.choose(problem.placements, solutions) else panic("a design exposes every date")
-  "{date} has {solutions.size.with_noun("solution", "solutions")}.\n" + picture.of_board(layout)
+
+  var text = "{date} has {solutions.size.with_noun("solution", "solutions")}.\n"
+  drawn = hint.shown(layout, List.filled(layout.size, u64(0)), more)
+  if drawn.any(squares => squares != 0) { text.add(picture.of_board(drawn)) }
+  text
 }

@@ -1,10 +1,12 @@
-// calendar-puzzle [--seed N] [--tries N] [--threads N] [--date MM-DD|all]
+// calendar-puzzle [--seed N] [--tries N] [--threads N] [--date MM-DD|all [--hint N]]
 import cli
 import cores
 import io
 import ./answer
+import ./columns { max_pieces }
 import ./count
 import ./design
+import ./hint { Hint }
 import ./report
 
 // Invents pieces that can expose every date on a calendar board, counts their solutions, and solves
@@ -14,7 +16,10 @@ data Options {
   tries: design.Tries = 1000,   // how many sets of pieces to try before giving up
   threads: count.ThreadCount?,  // how many threads to use (default: one for each core)
   date: answer.Dates?,          // solve this date, or all of them, in place of the report
-} where date is none or seed is not none, "--date needs --seed"
+  hint: Hint?,                  // draw only this many more pieces of the solution
+}
+  where date is none or seed is not none, "--date needs --seed",
+    hint is none or date is not none, "--hint needs --date"
 
 Options is cli.Cli { date as "--date MM-DD" }
 
@@ -61,7 +66,7 @@ fn main() -> u8 {
   )
 
   text = if options.date is some(dates) {
-    answer.of(chosen.puzzle, dates)
+    answer.of(chosen.puzzle, dates, options.hint else max_pieces)
   } else {
     report.of(seed, chosen)
   }

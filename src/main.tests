@@ -79,3 +79,37 @@ test "a date has to exist, and needs a seed" with scenarios {
     expect run_command("--date 01-01") == refused("--date needs --seed")
   })
 }
+
+test "a hint draws only the first few pieces, and no board if there are none" with scenarios {
+  set_time_limit(120s)
+  expected = """
+    October 6 has 1 solution.
+    ┌───┬───┬───┬───┬───┬───┐
+    │Jan│Feb│Mar│Apr│May│Jun│
+    ├───┼───┼───┼───┼───┼───┤
+    │Jul│Aug│Sep│Oct│Nov│Dec│
+    ├───┼───┼───┼───┼───┼───┼───┐
+    │ 1 │ 2 │ 3 │ 4 │ 5 │ 6 │ b │
+    ├───┴───┼───┼───┼───┼───┘   │
+    │ a   a │10 │11 │12 │ b   b │
+    │       ├───┼───┼───┼───┐   │
+    │ a   a │17 │18 │19 │20 │ b │
+    │       ├───┼───┼───┼───┤   │
+    │ a   a │24 │25 │26 │27 │ b │
+    ├───┬───┼───┼───┴───┴───┴───┘
+    │29 │30 │31 │
+    └───┴───┴───┘
+    """
+  with_tool(() => {
+    expect run_command("--seed 7 --date 10-06 --hint 2 --threads 3") == printed(expected)
+    expect run_command("--seed 7 --date 10-06 --hint 0") == printed("October 6 has 1 solution.")
+  })
+}
+
+test "a hint has to be in range, and needs a date" with scenarios {
+  with_tool(() => {
+    expect run_command("--seed 7 --date 01-01 --hint 9") == refused("--hint must be 0 to 8")
+    expect run_command("--seed 7 --date 01-01 --hint -1") == refused("--hint must be 0 to 8")
+    expect run_command("--seed 7 --hint 8") == refused("--hint needs --date")
+  })
+}

@@ -17,3 +17,7 @@ cmp book pages
 "$PROGRAM" --seed 11 --date all > book
 test "$(tr -d , < book | awk '$3 == "has" { total += $4 } END { print total }')" = 231259
 "$PROGRAM" --seed 11 | grep -qF 'The 366 dates have 231,259 solutions in all.'
+
+# With no pieces to draw, it's just the counts.
+"$PROGRAM" --seed 7 --date all --hint 0 > counts
+diff "$(dirname "$0")/seed-7-counts.txt" counts

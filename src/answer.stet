@@ -1,9 +1,9 @@
 // What the command prints for --date. Nothing in it depends on the number of threads.
 import parallel
+import ./advice
 import ./calendar { Date }
 import ./hint { Hint }
 import ./picture
-import ./preference
 import ./puzzle { Puzzle }
 
 // The dates that are asked about.
@@ -34,12 +34,9 @@ pub fn of(problem: Puzzle, dates: Dates, more: Hint) -> Text {
 }
 
 fn for_date(problem: Puzzle, date: Date, more: Hint) -> Text {
-  solutions = problem.every_solution(date)
-  layout =
-    preference.choose(problem.placements, solutions) else panic("a design exposes every date")
-
-  var text = "{date} has {solutions.size.with_noun("solution", "solutions")}.\n"
-  drawn = hint.shown(layout, List.filled(layout.size, u64(0)), more)
+  given = advice.of(problem, date, List.filled(problem.placements.size, u64(0)))
+  var text = "{date} has {given.solution_count.with_noun("solution", "solutions")}.\n"
+  drawn = hint.shown(given.solution, given.staying, more)
   if drawn.any(squares => squares != 0) { text.add(picture.of_board(drawn)) }
   text
 }

@@ -6,8 +6,7 @@ import ./painting { Layout }
 // How many pieces to show, besides those that stay on the board.
 pub type Hint = Int where 0 <= it <= max_pieces
 
-// Returns the staying pieces, and the first few others by letter. In both `staying` and the result,
-// a piece that isn't on the board has no squares.
+// Returns the staying pieces, and the first few others by letter.
 pub fn shown(solution: [Squares], staying: [Squares], more: Hint) -> Layout {
   require solution.size == staying.size
 

@@ -3,7 +3,8 @@ import ./board { Squares }
 import ./columns { max_pieces }
 import ./links { Row }
 
-// The squares that each piece covers, in the order of the pieces.
+// The squares that each piece covers, in the order of the pieces. On a board that isn't full, a
+// piece that's missing has none.
 pub type Layout = List<Squares>
 
 const layer_count = 4

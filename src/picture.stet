@@ -40,7 +40,7 @@ fn seen_at(layout: [Squares], square: Square) -> Text {
 }
 
 // The letters are small, so that the date stands out among them.
-fn letter(piece: Int) -> Text { "{Char(u8('a') + u8(piece))}" }
+pub fn letter(piece: Int) -> Text { "{Char(u8('a') + u8(piece))}" }
 
 // Returns how many rows and columns it takes to hold the cells.
 fn extent(cells: [Cell]) -> Cell {

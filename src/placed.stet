@@ -1,0 +1,61 @@
+// Reads the file that says what's on the board now.
+import ./board { Squares }
+import ./columns { max_pieces }
+import ./painting { Layout }
+import ./picture
+
+const row_sizes = [6, 6, 7, 7, 7, 7, 3]
+
+// Lines are numbered from 1, and blank ones count.
+pub type Mistake =
+  | too_few_rows(found: Int)
+  | extra_row(line: Int)
+  | wrong_mark(line: Int)
+  | wrong_length(line: Int, expected: Int)
+  | wrong_shape(piece: Int)
+
+Mistake is Shown {
+  fn text(self) -> Text {
+    match self {
+      :too_few_rows(found) => "the board has seven rows, but the file has {found}"
+      :extra_row(line) => "the board has seven rows, but line {line} is an eighth"
+      :wrong_mark(line) => "line {line} has a mark that isn't a dot or a letter from a to h"
+      :wrong_length(line, expected) => "line {line} should have {expected} marks"
+      :wrong_shape(piece) =>
+        "the squares marked {picture.letter(piece)} don't form piece {picture.letter(piece)}"
+    }
+  }
+}
+
+// Returns the squares that each letter marks, whatever their shape.
+pub fn parse(contents: [u8]) -> Layout {
+  var layout = List.filled(max_pieces, Squares(0)), line = 0, row = 0, square = 0
+  for written in contents.split('\n') {
+    line += 1
+    marks = written.filter(mark => mark != ' ' and mark != '\r')
+    if marks.is_empty() { continue }
+
+    expected = row_sizes.get(row) else fail Mistake.extra_row(line)
+    if not marks.all(mark => mark is '.' | 'a'..='h') { fail Mistake.wrong_mark(line) }
+    if marks.size != expected { fail Mistake.wrong_length(line, expected) }
+
+    for mark in marks {
+      if mark != '.' { layout[mark - 'a'] |= board.only(square) }
+      square += 1
+    }
+
+    row += 1
+  }
+
+  if row < row_sizes.size { fail Mistake.too_few_rows(row) }
+  layout
+}
+
+// Fails at the first letter that appears, but doesn't form its piece.
+pub fn check_shapes(layout: [Squares], placements: [List<Squares>]) {
+  require layout.size == placements.size
+
+  for piece, squares in layout {
+    if squares != 0 and not placements[piece].has(squares) { fail Mistake.wrong_shape(piece) }
+  }
+}

@@ -3,6 +3,7 @@ import parallel
 import ./advice
 import ./calendar { Date }
 import ./hint { Hint }
+import ./painting { Layout }
 import ./picture
 import ./puzzle { Puzzle }
 
@@ -26,16 +27,25 @@ pub Dates is FromText {
   }
 }
 
-pub fn of(problem: Puzzle, dates: Dates, more: Hint) -> Text {
+// `placed` is what's on the board now, or none if that wasn't given.
+pub fn of(problem: Puzzle, dates: Dates, placed: Layout?, more: Hint) -> Text {
   match dates {
-    :all => parallel.map(calendar.dates(), date => for_date(problem, date, more)).join("")
-    :only(date) => for_date(problem, date, more)
+    :all => parallel.map(calendar.dates(), date => for_date(problem, date, placed, more)).join("")
+    :only(date) => for_date(problem, date, placed, more)
   }
 }
 
-fn for_date(problem: Puzzle, date: Date, more: Hint) -> Text {
-  given = advice.of(problem, date, List.filled(problem.placements.size, u64(0)))
+fn for_date(problem: Puzzle, date: Date, placed: Layout?, more: Hint) -> Text {
+  given = advice.of(problem, date, placed else List.filled(problem.placements.size, u64(0)))
   var text = "{date} has {given.solution_count.with_noun("solution", "solutions")}.\n"
+  if not given.take_off.is_empty() {
+    text.add("Take off: {given.take_off.map(piece => picture.letter(piece)).join(", ")}.\n")
+  }
+
+  if placed is not none {
+    text.add("Ways to finish: {given.ways_to_finish.with_commas()}.\n")
+  }
+
   drawn = hint.shown(given.solution, given.staying, more)
   if drawn.any(squares => squares != 0) { text.add(picture.of_board(drawn)) }
   text

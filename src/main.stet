@@ -1,25 +1,32 @@
-// calendar-puzzle [--seed N] [--tries N] [--threads N] [--date MM-DD|all [--hint N]]
+// calendar-puzzle [--seed N] [--tries N] [--threads N] [--date MM-DD|all [--placed FILE] [--hint
+// N]]
 import cli
 import cores
 import io
+import system
 import ./answer
 import ./columns { max_pieces }
 import ./count
 import ./design
 import ./hint { Hint }
+import ./painting { Layout }
+import ./placed
 import ./report
 
 // Invents pieces that can expose every date on a calendar board, counts their solutions, and solves
 // the day that has the fewest, or any day that you ask for.
 data Options {
-  seed: u64?,                   // the same seed gives the same puzzle (default: a random one)
-  tries: design.Tries = 1000,   // how many sets of pieces to try before giving up
+  seed: u64?,  // the same seed gives the same puzzle (default: a random one)
+  tries: design.Tries = 1000,  // how many sets of pieces to try before giving up
   threads: count.ThreadCount?,  // how many threads to use (default: one for each core)
-  date: answer.Dates?,          // solve this date, or all of them, in place of the report
-  hint: Hint?,                  // draw only this many more pieces of the solution
+  date: answer.Dates?,  // solve this date, or all of them, in place of the report
+  placed: cli.File?,  // the board as it is now: seven rows of a to h, or . for a bare square
+  hint: Hint?,  // draw only this many more pieces of the solution
 }
   where date is none or seed is not none, "--date needs --seed",
-    hint is none or date is not none, "--hint needs --date"
+    hint is none or date is not none, "--hint needs --date",
+    placed is none or date is not none, "--placed needs --date",
+    placed is none or date != :all, "--placed can't be used with --date all"
 
 Options is cli.Cli { date as "--date MM-DD" }
 
@@ -56,6 +63,11 @@ fn main() -> u8 {
   claim if design.first_survivor returned none { result == 1 and Console.print never called }
 
   options = cli.read<Options>("calendar-puzzle") catch e { return cli.report(e) }
+  var on_board: Layout? = none
+  if options.placed is some(file) {
+    on_board = placed.parse(io.read(file.path())) catch e { return refuse_board("{e}") }
+  }
+
   seed = options.seed else u64(Random.below(1_000_000_000))  // This is short enough to write down.
   threads = options.threads else cores.count()
   cores.at_most(threads)
@@ -65,12 +77,20 @@ fn main() -> u8 {
     "calendar-puzzle: with seed {seed} and --tries {options.tries}, every set missed a date",
   )
 
+  if on_board is some(layout) {
+    placed.check_shapes(layout, chosen.puzzle.placements) catch e { return refuse_board("{e}") }
+  }
+
   text = if options.date is some(dates) {
-    answer.of(chosen.puzzle, dates, options.hint else max_pieces)
+    answer.of(chosen.puzzle, dates, on_board, options.hint else max_pieces)
   } else {
     report.of(seed, chosen)
   }
 
   Console.print(text.trim_end())
   0
+}
+
+fn refuse_board(reason: Str) -> u8 {
+  io.report(2, "calendar-puzzle: --placed: {system.unquoted_line(reason)}")
 }

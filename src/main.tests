@@ -1,5 +1,5 @@
 // These tests run the real main on a simulated machine.
-import server/scenarios { CommandResult, run_command }
+import server/scenarios { CommandResult, run_command, write_file }
 
 const seed_7: [u8] = embed "../test/seed-7.txt"
 
@@ -111,5 +111,133 @@ test "a hint has to be in range, and needs a date" with scenarios {
     expect run_command("--seed 7 --date 01-01 --hint 9") == refused("--hint must be 0 to 8")
     expect run_command("--seed 7 --date 01-01 --hint -1") == refused("--hint must be 0 to 8")
     expect run_command("--seed 7 --hint 8") == refused("--hint needs --date")
+  })
+}
+
+fn run_with_board(marks: Str, options: Str) -> CommandResult {
+  write_file("board.txt", marks)
+  run_command("--seed 7 --placed board.txt {options}")
+}
+
+fn board_refused(message: Str) -> CommandResult {
+  CommandResult { exit_code: 2, stderr: "calendar-puzzle: --placed: {message}\n" }
+}
+
+test "pieces that can stay do, and a hint adds to them" with scenarios {
+  set_time_limit(120s)
+  marks = ". . a a a .\r\n. . a a a .\r\n\r\n. . . . . . .\r\n. . . . g g .\r\n. . . . g . .\r\n. . . . g g .\r\n. . ."
+  expected = """
+    February 29 has 26 solutions.
+    Ways to finish: 1.
+    ┌───┬───┬───────────┬───┐
+    │Jan│Feb│ a   a   a │Jun│
+    ├───┼───┤           ├───┤
+    │Jul│Aug│ a   a   a │Dec│
+    ├───┼───┼───┬───┬───┼───┼───┐
+    │ 1 │ 2 │ 3 │ 4 │ 5 │ 6 │ b │
+    ├───┼───┼───┼───┼───┴───┤   │
+    │ 8 │ 9 │10 │11 │ g   g │ b │
+    ├───┼───┼───┼───┤   ┌───┘   │
+    │15 │16 │17 │18 │ g │ b   b │
+    ├───┼───┼───┼───┤   └───┐   │
+    │22 │23 │24 │25 │ g   g │ b │
+    ├───┼───┼───┼───┴───────┴───┘
+    │29 │30 │31 │
+    └───┴───┴───┘
+    """
+  with_tool(() => {
+    expect run_with_board(marks, "--date 02-29 --hint 1") == printed(expected)
+  })
+}
+
+test "most of yesterday's solution has to come off" with scenarios {
+  set_time_limit(120s)
+  marks = ".aabgg\ncaabbg\ncaabgg.\nccebffd\nhceefdd\nheeffdd\nhhh\n"
+  expected = """
+    January 8 has 52 solutions.
+    Take off: a, b, c, e, f, g.
+    Ways to finish: 2.
+    ┌───┬───┬───┬───┬───┬───┐
+    │Jan│Feb│Mar│Apr│May│Jun│
+    ├───┼───┼───┼───┼───┼───┤
+    │Jul│Aug│Sep│Oct│Nov│Dec│
+    ├───┼───┼───┼───┼───┼───┼───┐
+    │ 1 │ 2 │ 3 │ 4 │ 5 │ 6 │ 7 │
+    ├───┼───┼───┼───┼───┼───┼───┤
+    │ 8 │ 9 │10 │11 │12 │13 │ d │
+    ├───┼───┼───┼───┼───┼───┘   │
+    │ h │16 │17 │18 │19 │ d   d │
+    │   ├───┼───┼───┼───┤       │
+    │ h │23 │24 │25 │26 │ d   d │
+    │   └───┴───┼───┴───┴───────┘
+    │ h   h   h │
+    └───────────┘
+    """
+  with_tool(() => {
+    expect run_with_board(marks, "--date 01-08 --hint 0") == printed(expected)
+  })
+}
+
+test "pieces that come off are drawn where they belong" with scenarios {
+  set_time_limit(120s)
+  marks = "hhh...\nh....b\nh..bbbb\n.aaa.gg\n.aaa..g\ndd...gg\nddd\n"
+  expected = """
+    April 24 has 3 solutions.
+    Take off: a, b, g.
+    Ways to finish: 1.
+    ┌───────────┬───┬───────┐
+    │ h   h   h │Apr│ f   f │
+    │   ┌───┬───┴───┴───┐   │
+    │ h │ c │ a   a   a │ f │
+    │   │   │           │   └───┐
+    │ h │ c │ a   a   a │ f   f │
+    ├───┘   ├───┬───────┴───────┤
+    │ c   c │ e │ b   b   b   b │
+    │   ┌───┘   └───┬───┐   ┌───┤
+    │ c │ e   e   e │ g │ b │ g │
+    ├───┴───┬───┐   │   └───┘   │
+    │ d   d │24 │ e │ g   g   g │
+    │       └───┼───┴───────────┘
+    │ d   d   d │
+    └───────────┘
+    """
+  with_tool(() => {
+    expect run_with_board(marks, "--date 04-24") == printed(expected)
+  })
+}
+
+test "an empty board has every way to finish, and a solved one has one" with scenarios {
+  set_time_limit(120s)
+  empty = "......\n......\n.......\n.......\n.......\n.......\n..."
+  solved = "ggeddd\ngee.dd\nggeec.b\naaffcbb\naahfccb\naahffcb\nhhh"
+  drawing = seed_7.utf8_lossy().lines().last_items(15).join("\n")
+  with_tool(() => {
+    expect run_with_board(empty, "--date 01-08 --hint 0")
+      == printed("January 8 has 52 solutions.\nWays to finish: 52.")
+    expect run_with_board(solved, "--date 10-06 --hint 0")
+      == printed("October 6 has 1 solution.\nWays to finish: 1.\n{drawing}")
+  })
+}
+
+test "a board with a mistake is refused" with scenarios {
+  set_time_limit(120s)
+  with_tool(() => {
+    expect run_command("--seed 7 --date 01-07 --placed missing.txt")
+      == board_refused("\"missing.txt\": no such file or folder")
+    expect run_with_board("......\n", "--date 01-07")
+      == board_refused("the board has seven rows, but the file has 1")
+    expect run_with_board("......\n\n.....\n", "--date 01-07 --tries 1")
+      == board_refused("line 3 should have 6 marks")
+    expect run_with_board(
+      "......\n......\naaa....\naaa....\n.......\nccccc..\n...\n",
+      "--date 01-07",
+    ) == board_refused("the squares marked c don't form piece c")
+  })
+}
+
+test "a board needs one date" with scenarios {
+  with_tool(() => {
+    expect run_with_board("", "") == refused("--placed needs --date")
+    expect run_with_board("", "--date all") == refused("--placed can't be used with --date all")
   })
 }

@@ -1,5 +1,5 @@
-// calendar-puzzle [--seed N] [--tries N] [--threads N] [--date MM-DD|all [--placed FILE] [--hint
-// N]]
+// calendar-puzzle [--seed N] [--tries N] [--threads N]
+// calendar-puzzle --seed N --date MM-DD|all [--placed FILE] [--hint N] [--tries N] [--threads N]
 import cli
 import cores
 import io
@@ -19,7 +19,7 @@ data Options {
   seed: u64?,  // the same seed gives the same puzzle (default: a random one)
   tries: design.Tries = 1000,  // how many sets of pieces to try before giving up
   threads: count.ThreadCount?,  // how many threads to use (default: one for each core)
-  date: answer.Dates?,  // solve this date, or all of them, in place of the report
+  date: answer.Dates?,  // solve this date, or every date for "all", in place of the report
   placed: cli.File?,  // the board as it is now: seven rows of a to h, or . for a bare square
   hint: Hint?,  // draw only this many more pieces of the solution
 }
@@ -28,7 +28,7 @@ data Options {
     placed is none or date is not none, "--placed needs --date",
     placed is none or date != :all, "--placed can't be used with --date all"
 
-Options is cli.Cli { date as "--date MM-DD" }
+Options is cli.Cli { date as "--date MM-DD", placed as "--placed FILE" }
 
 fn main() -> u8 {
   // It looks for a set with the seed and the tries that were asked for.

@@ -72,5 +72,6 @@ def check(seed):
     return list(counts.values()).count(fewest)
 
 
-check(7)
-assert check(2) == 3, "three dates tie for the fewest solutions"
+if __name__ == "__main__":
+    check(7)
+    assert check(2) == 3, "three dates tie for the fewest solutions"

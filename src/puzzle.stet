@@ -10,7 +10,7 @@ import ./preference
 import ./search { Collector, Position, Search }
 import ./shape { Shape }
 
-part proofs/puzzle
+part proofs/puzzle, proofs/listing
 
 // A search for one date meets only a few thousand positions, and nearly all are dead ends.
 const memo_room = Room { dead_ends: 1024, entries: 1, solutions: 1 }
@@ -52,9 +52,22 @@ pub fn Puzzle.solve(self, date: Date) -> Layout? {
 
 // Returns each of the date's solutions once, in the same order on every run.
 pub fn Puzzle.every_solution(self, date: Date) -> List<Layout> {
+  claim @has_solutions(date, result) and result.size == model.solutions_on(@placements, date)
+
   found = @solutions(date, Int.max_value())
-  for layout in found { @check(date, layout) }
+  for done, layout in found {
+    invariant every earlier in found[..done] { keeps_the_rules(@placements, date, earlier) }
+
+    @check(date, layout)
+  }
+
   if Set.of(found).size != found.size { panic("the search found a solution twice") }
+  prove every other: Layout {
+    if keeps_the_rules(@placements, date, other) { found.has(other) }
+  } by {
+    none_is_missing(@placements, date, found, other)
+  }
+
   found
 }
 
@@ -73,6 +86,7 @@ pub fn Puzzle.can_expose(self, date: Date) -> Bool {
 
 fn Puzzle.solutions(self, date: Date, wanted: Int) -> List<Layout> {
   claim if result.is_empty() { @misses(date) }
+  claim if result.size < wanted { result.size == model.solutions_on(@placements, date) }
 
   start = @start().after(columns.markers | board.exposed_on(date))
   proof starting_on_a_date(@start().open, board.exposed_on(date))
@@ -82,6 +96,23 @@ fn Puzzle.solutions(self, date: Date, wanted: Int) -> List<Layout> {
   proof model.endings_of_a_date(@placements, date)
   prove if collector.found.is_empty() { start.endings(@search.rows(), board.exposed_on(date)) == 0 }
   prove board.exposed_on(date) ^ start.painting.bare() == 0
+  prove every solution in collector.found {
+    collector.has_enough() or solution.bare() == board.exposed_on(date)
+  } by {
+    prove painting.count_showing(collector.found, solution.bare()) > 0
+    only_the_date_shows(start.open, solution.bare() ^ start.painting.bare())
+  }
+
+  prove if not collector.has_enough() {
+    painting.count_showing(collector.found, board.exposed_on(date)) == collector.found.size
+  } by {
+    count_range(collector.found, solution => solution.bare() != board.exposed_on(date))
+  }
+
+  prove if not collector.has_enough() {
+    collector.found.size == model.solutions_on(@placements, date)
+  }
+
   collector.found.map(solution => solution.layout(@pieces.size))
 }
 
@@ -100,6 +131,16 @@ pub fn is_solution(placements: [List<Squares>], date: Date, layout: [Squares]) -
   }
 
   taken == board.all_squares
+}
+
+// These are all the layouts that keep the rules on this date, and none is listed twice.
+pub spec fn Puzzle.has_solutions(self, date: Date, layouts: [Layout]) -> Bool {
+  layouts.all_distinct(layout => layout)
+    and every layout: Layout { layouts.has(layout) == @is_solved_by(date, layout) }
+}
+
+pub spec fn Puzzle.is_solved_by(self, date: Date, layout: [Squares]) -> Bool {
+  keeps_the_rules(@placements, date, layout)
 }
 
 // The plain search finds no solution for the date.

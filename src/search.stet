@@ -31,7 +31,7 @@ pub data Collector { wanted: Int, found: List<Painting> = [] }
 
 pub Collector is Visitor {
   spec fn seen(self) -> [Painting] { @found }
-  spec fn has_enough(self) -> Bool { not @found.is_empty() }
+  spec fn has_enough(self) -> Bool { @found.size >= max(@wanted, 1) }
 
   fn visit(edit self, solution: Painting) -> Next {
     @found.push(solution)

@@ -90,3 +90,8 @@ proof fn starting_on_a_date(all: Columns, bare: Squares) {
     and bare & (all ^ (columns.markers | bare)) == 0 by bits
   claim columns.left_bare_by(columns.markers | bare) == bare by bits
 }
+
+proof fn only_the_date_shows(open: Columns, more: Squares) {
+  require open & columns.markers == 0
+  claim if model.can_leave(open, more) { more == 0 } by bits
+}

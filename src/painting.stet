@@ -63,3 +63,9 @@ pub fn Painting.layout(self, piece_count: Size) -> Layout {
 pub spec fn count_showing(paintings: [Painting], bare: Squares) -> Int {
   paintings.count(painting => painting.bare() == bare)
 }
+
+// Each piece that's in `part` lies just as it does in `whole`.
+pub spec fn has_in_place(whole: [Squares], part: [Squares]) -> Bool {
+  whole.size == part.size
+    and every piece, squares in part { squares == 0 or whole[piece] == squares }
+}

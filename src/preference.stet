@@ -10,6 +10,7 @@ type Move { piece: u64, squares: Squares }
 // that's in a solution, until only one solution remains. Returns none if there are no solutions.
 pub fn choose(placements: [List<Squares>], take solutions: List<Layout>) -> Layout? {
   claim (result is none) == solutions.is_empty()
+  claim if result is some(layout) { solutions.has(layout) }
 
   var covered: Squares = 0
   for squares in try solutions.first() { covered |= squares }
@@ -32,6 +33,7 @@ pub fn choose(placements: [List<Squares>], take solutions: List<Layout>) -> Layo
   while solutions.size > 1 {
     // The move that's chosen is in some solution, so that one stays.
     invariant not solutions.is_empty()
+    invariant every solution in solutions { (old solutions).has(solution) }
 
     goal = goals.min_by(goal => moves.count(move => move.overlaps(goal)))
       else panic("two solutions differ somewhere")

@@ -36,6 +36,24 @@ pub fn of(problem: Puzzle, dates: Dates, placed: Layout?, more: Hint) -> Text {
 }
 
 fn for_date(problem: Puzzle, date: Date, placed: Layout?, more: Hint) -> Text {
+  // The advice is for this date and board, and the hint has no say in it.
+  claim before advice.of(advised, day, on_board) {
+    identical(advised, problem)
+      and day == date
+      and if placed is some(layout) {
+        on_board == layout
+      } else {
+        every squares in on_board { squares == 0 }
+      }
+  }
+
+  // All that's drawn is the hint's part of it.
+  claim before picture.of_board(drawn) {
+    any advice.of(_, _, _) returned given {
+      drawn == hint.shown(given.solution, given.staying, more)
+    }
+  }
+
   given = advice.of(problem, date, placed else List.filled(problem.placements.size, u64(0)))
   var text = "{date} has {given.solution_count.with_noun("solution", "solutions")}.\n"
   if not given.take_off.is_empty() {

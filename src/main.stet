@@ -33,7 +33,10 @@ Options is cli.Cli { date as "--date MM-DD", placed as "--placed FILE" }
 fn main() -> u8 {
   // It looks for a set with the seed and the tries that were asked for.
   claim cli.read<Options> called
-  claim after cli.read<Options>(_, _, _, _, _) returned _ { design.first_survivor called }
+  claim after cli.read<Options>(_, _, _, _, _) returned _ {
+    design.first_survivor called or is_board_wrong()
+  }
+
   claim before design.first_survivor(seed, tries, _) {
     any cli.read<Options>(_, _, _, _, _) returned asked {
       tries == asked.tries and (asked.seed is none or asked.seed == seed)
@@ -47,20 +50,51 @@ fn main() -> u8 {
     }
   }
 
-  // All that it prints is the survivor's report, under the seed that it came from.
+  // A report is the survivor's, under the seed that it came from, and only if no date was given.
   claim before report.of(seed, reported) {
     any design.first_survivor(tried, _, _) returned found {
       tried == seed and found is some(survivor) and identical(survivor, reported)
     }
   }
 
-  claim before Console.print(printed) {
-    any report.of(_, _) returned text { printed == text.trim_end() }
+  claim before report.of(_, _) {
+    any cli.read<Options>(_, _, _, _, _) returned asked { asked.date is none }
   }
 
-  // A survivor is always printed, and with none, it fails and prints no pieces.
-  claim if design.first_survivor returned some(_) { result == 0 and Console.print.calls.size == 1 }
+  // An answer is for the survivor's puzzle, and the date, the hint and the board that were given.
+  claim before answer.of(problem, _, _, _) {
+    any design.first_survivor(_, _, _) returned found {
+      found is some(survivor) and identical(survivor.puzzle, problem)
+    }
+  }
+
+  claim before answer.of(_, dates, on_board, more) {
+    any cli.read<Options>(_, _, _, _, _) returned asked {
+      asked.date == dates
+        and more == (asked.hint else 8)
+        and (asked.placed is none) == (on_board is none)
+    }
+  }
+
+  claim before answer.of(_, _, on_board, _) {
+    on_board is none or any placed.parse(_) returned layout { on_board == layout }
+  }
+
+  // It prints nothing but one of those.
+  claim before Console.print(printed) {
+    (any report.of(_, _) returned text { printed == text.trim_end() })
+      or any answer.of(_, _, _, _) returned text { printed == text.trim_end() }
+  }
+
+  // With a survivor it always prints, unless the board is wrong. A failure prints nothing.
+  claim if design.first_survivor returned some(_) and not is_board_wrong() {
+    result == 0 and Console.print.calls.size == 1
+  }
+
   claim if design.first_survivor returned none { result == 1 and Console.print never called }
+  claim if is_board_wrong() { result == 2 and Console.print never called }
+  claim not is_board_wrong()
+    or any cli.read<Options>(_, _, _, _, _) returned asked { asked.placed is not none }
 
   options = cli.read<Options>("calendar-puzzle") catch e { return cli.report(e) }
   var on_board: Layout? = none
@@ -93,4 +127,8 @@ fn main() -> u8 {
 
 fn refuse_board(reason: Str) -> u8 {
   io.report(2, "calendar-puzzle: --placed: {system.unquoted_line(reason)}")
+}
+
+spec fn is_board_wrong() -> Bool {
+  io.read failed or placed.parse failed or placed.check_shapes failed
 }

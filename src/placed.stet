@@ -54,6 +54,8 @@ pub fn parse(contents: [u8]) -> Layout {
 // Fails at the first letter that appears, but doesn't form its piece.
 pub fn check_shapes(layout: [Squares], placements: [List<Squares>]) {
   require layout.size == placements.size
+  claim succeeds
+    == every piece, squares in layout { squares == 0 or placements[piece].has(squares) }
 
   for piece, squares in layout {
     if squares != 0 and not placements[piece].has(squares) { fail Mistake.wrong_shape(piece) }

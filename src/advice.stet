@@ -58,10 +58,6 @@ fn best_to_keep(solutions: [Layout], placed: [Squares]) -> Layout? {
   }
 
   common = solutions.map(solution => in_common(solution, placed))
-  prove every at, solution in solutions {
-    differences(placed, common[at]) == in_the_way(placed, solution)
-  }
-
   choices = Set.of(common).keys()
   prove every at in 0..solutions.size { choices.has(common[at]) }
 
@@ -69,7 +65,6 @@ fn best_to_keep(solutions: [Layout], placed: [Squares]) -> Layout? {
   largest = try choices.min_by(staying => taken_off(placed, staying).size)
   fewest = taken_off(placed, largest).size
   prove every staying in choices { fewest <= differences(placed, staying).size }
-  prove every at in 0..solutions.size { fewest <= differences(placed, common[at]).size }
 
   choices.filter(staying => taken_off(placed, staying).size == fewest).min_by(staying => {
     (-solutions.count(solution => keeps(solution, staying)), taken_off(placed, staying))

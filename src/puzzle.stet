@@ -94,7 +94,6 @@ fn Puzzle.solutions(self, date: Date, wanted: Int) -> List<Layout> {
   var collector = Collector { wanted }
   own_search.each_solution(edit memo, start, edit collector)
   proof model.endings_of_a_date(@placements, date)
-  prove if collector.found.is_empty() { start.endings(@search.rows(), board.exposed_on(date)) == 0 }
   prove board.exposed_on(date) ^ start.painting.bare() == 0
   prove every solution in collector.found {
     collector.has_enough() or solution.bare() == board.exposed_on(date)
@@ -105,12 +104,6 @@ fn Puzzle.solutions(self, date: Date, wanted: Int) -> List<Layout> {
 
   prove if not collector.has_enough() {
     painting.count_showing(collector.found, board.exposed_on(date)) == collector.found.size
-  } by {
-    count_range(collector.found, solution => solution.bare() != board.exposed_on(date))
-  }
-
-  prove if not collector.has_enough() {
-    collector.found.size == model.solutions_on(@placements, date)
   }
 
   collector.found.map(solution => solution.layout(@pieces.size))

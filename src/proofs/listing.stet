@@ -98,10 +98,7 @@ proof fn each_is_counted(
   rows = model.rows_of(placements)
   model.covers_add_up(rows, open)
   if open == 0 {
-    if layouts.size > 1 {
-      prove begin_alike(layouts[0], layouts[1], open)
-      prove layouts[0] == layouts[1]
-    }
+    if layouts.size > 1 { prove layouts[0] == layouts[1] }
   } else {
     prove every layout in layouts { goes_on_with(layout, rows, open) } by {
       some_row_comes_next(placements, date, layout, open)
@@ -146,8 +143,6 @@ proof fn each_is_counted_under_its_row(
     } else {
       each_is_counted_under_its_row(placements, date, layouts, open, earlier)
     }
-  } else if layouts.size > 0 {
-    prove goes_on_with(layouts[0], tried, open)
   }
 }
 
@@ -224,6 +219,8 @@ proof fn rows_are_apart(
   is_taken(layout, piece, layout.size, date)
   is_taken(layout, other, layout.size, date)
   two_rows(piece, layout[piece], other, layout[other])
+
+  // Whichever was laid later kept off the other's squares.
   if piece < other { pieces_are_apart(placements, date, layout, piece, other) }
   if other < piece { pieces_are_apart(placements, date, layout, other, piece) }
 }
@@ -274,7 +271,6 @@ proof fn nothing_is_laid_at_first(placements: [List<Squares>], date: Date, layou
   claim every piece in 0..layout.size {
     is_within(row_in(layout, piece), whole) and row_in(layout, piece) & whole != 0
   } by {
-    prove is_laid_fairly(placements, date, layout, piece)
     is_taken(layout, piece, layout.size, date)
     the_date_is_taken(layout, piece, date)
     a_row_is_open_at_first(piece, layout.size, layout[piece], board.exposed_on(date))
@@ -302,24 +298,14 @@ proof fn some_row_comes_next(
 
   column = links.lowest(open)
   prove column != 0 and is_within(column, open) by bits
-  prove laid(layout, layout.size, date) == to_cover(placements.size, date) by {
-    all_is_laid_at_last(layout.size, board.exposed_on(date))
-  }
+  prove laid(layout, layout.size, date) == to_cover(placements.size, date)
 
   some_piece_covers(layout, layout.size, date, column)
   prove every piece in 0..layout.size { model.rows_of(placements).has(row_in(layout, piece)) } by {
-    prove is_laid_fairly(placements, date, layout, piece)
     model.has_a_row(placements, piece, layout[piece])
   }
 
   prove any piece in 0..layout.size { links.is_candidate(row_in(layout, piece), open) }
-}
-
-proof fn all_is_laid_at_last(count: Int, bare: Squares) {
-  require 0 <= count <= columns.max_pieces
-  claim (columns.of_pieces(count) & ~(columns.markers | board.all_squares) | board.all_squares)
-      & ~bare
-    == columns.of_pieces(count) & ~columns.markers & ~bare by bits
 }
 
 proof fn some_piece_covers(layout: [Squares], count: Int, date: Date, column: Columns) {

@@ -3,7 +3,8 @@
 Designs a wooden puzzle: a board of 12 months and 31 days, and eight pieces that cover everything
 except today's date. It invents sets of pieces from a seed, rejects any that miss a date, and counts
 every solution of the first one that doesn't, with dancing links on all cores. Then it draws the
-board and the pieces, and solves the cruellest day, which is the one with the fewest solutions.
+board and the pieces, and solves the cruellest day, which is the one with the fewest solutions. Once
+the puzzle is sawn, it can solve any other day, give hints, and help when you're stuck.
 
     stet build -o tmp/calendar-puzzle
     tmp/calendar-puzzle --seed 7
@@ -33,10 +34,52 @@ board and the pieces, and solves the cruellest day, which is the one with the fe
 | `--seed N` | From 0 to 2^64 - 1. Without it, the command picks a seed and prints it. |
 | `--tries N` | How many sets to try, 1,000 by default. About one set in five works. |
 | `--threads N` | From 1 to 256, and one for each core by default. It never changes the output. |
+| `--date MM-DD` | In place of the report, count that date's solutions and draw one. It needs `--seed`. |
+| `--date all` | An answer book: the same for each of the 366 dates, in order. |
+| `--placed FILE` | What's on the board now. It needs a single `--date`. |
+| `--hint N` | From 0 to 8. Draw only the staying pieces and the first N others by letter. It needs `--date`. |
 
-It exits with 1 if every set missed a date, with 2 for a bad option, and with 101 if it panics or
-can't write its output. On four cores, the seeds from 0 to 199 take about 3.3 s in all. Of those,
-seed 11 has the most solutions, 231,259, and takes 0.04 s and 3.7 MB.
+It exits with 1 if every set missed a date, with 2 for a bad option or a bad `--placed` file, and with
+101 if it panics or can't write its output. On four cores, the seeds from 0 to 199 take about 3.3 s in
+all. Of those, seed 11 has the most solutions, 231,259, and takes 0.04 s and 3.7 MB. Its answer book
+takes 0.4 s, or 1.1 s on one thread.
+
+## When you're stuck
+Write the board's seven rows in a file, with each piece's letter from the report, and a dot for a bare
+square. Spaces, carriage returns and blank lines are ignored. A piece may cover the date.
+
+    . . a a a .
+    . . a a a .
+    . . . . . . .
+    . . . . g g .
+    . . . . g . .
+    . . . . g g .
+    . . .
+
+Then `tmp/calendar-puzzle --seed 7 --date 03-01 --placed board.txt --hint 1` prints:
+
+    March 1 has 11 solutions.
+    Take off: a, g.
+    Ways to finish: 11.
+    ┌───┬───┬───┬───┬───┬───┐
+    │Jan│Feb│Mar│Apr│May│Jun│
+    ├───┼───┼───┼───┼───┼───┤
+    │Jul│Aug│Sep│Oct│Nov│Dec│
+    ├───┼───┼───┼───┼───┼───┼───┐
+    │ 1 │ 2 │ 3 │ 4 │ 5 │ 6 │ 7 │
+    ├───┼───┼───┼───┼───┼───┴───┤
+    │ 8 │ 9 │10 │11 │12 │ a   a │
+    ├───┼───┼───┼───┼───┤       │
+    │15 │16 │17 │18 │19 │ a   a │
+    ├───┼───┼───┼───┼───┤       │
+    │22 │23 │24 │25 │26 │ a   a │
+    ├───┼───┼───┼───┴───┴───────┘
+    │29 │30 │31 │
+    └───┴───┴───┘
+
+`Take off` appears only if no solution keeps all of your pieces. It names as few as it can. Of equally
+small choices, it takes the one that leaves the most ways to finish, and then the first alphabetically.
+With `--hint 0` and no staying piece, no board is drawn.
 
 ## How it works
 | File in src/ | What it has |
@@ -47,7 +90,8 @@ seed 11 has the most solutions, 231,259, and takes 0.04 s and 3.7 MB.
 | painting, puzzle, preference | A solution, the rules that it keeps, and which one is printed |
 | invent, design | Growing pieces, and rejecting sets |
 | count, share, census, tally | The threads, what each hands in, and each date's count and example |
-| picture, report, main | The drawings and the command |
+| placed, advice, hint | Reading a board, what to take off it, and how much of a solution to show |
+| picture, report, answer, main | The drawings, the words and the command |
 | model, proofs/ | The plain search that the claims are about, and the longer proofs |
 
 ## What's proved
@@ -70,8 +114,18 @@ on the lowest open square, with no links, markers, lookahead, memo, prefixes or 
   once. No date has fewer solutions than the cruellest, and every earlier date has more. So the
   number of threads can't change these, or the pieces.
 - **Solving a date comes back empty only if it has no solution,** which the cruellest day does have.
-- Once it has accepted its options, the command searches with the seed and the tries that it was
-  given. It prints the survivor's report once, or else prints no report and exits with 1.
+- **The list that help comes from has every layout that keeps the rules on that date,** and is as long
+  as the plain search's count, like that date's part of the report's total. That its layouts are valid
+  and different is checked on every call, and from that it's proved that none is missing.
+  - The solution that's chosen is in the list, and has each staying piece where it lies.
+  - No layout that keeps the rules would let you take off fewer pieces.
+  - The ways to finish are the list's solutions that keep every staying piece.
+- **A hint shows only pieces of that solution,** and all of the staying ones. A bigger hint only adds
+  pieces to a smaller one, and 8 shows them all.
+- Once it has accepted its options and any board, the command searches with the seed and the tries
+  that it was given. It prints once: the survivor's report, or with `--date` the answer for the date,
+  the board and the hint that it was given. Or else it prints nothing, and exits with 1 if no set
+  survives, or 2 if the board is wrong.
 - The count's inner search, which exhausts a prefix and tallies its solutions, never allocates.
 - A count starts as many threads as `--threads` asks for. It has at least 64 prefixes for each,
   unless the whole search is too small for that. No batch of them is more than an even share of
@@ -79,8 +133,9 @@ on the lowest open square, with no links, markers, lookahead, memo, prefixes or 
 
 ### Where the proofs stop
 - They're about runs that finish. None says that the program never panics, or that it ends.
-- They follow how many solutions show each date, and not which piece lies where in one.
-- They don't cover inventing pieces, or turning the results into words and drawings.
+- In the full count, they follow how many solutions show each date, and not which piece lies where.
+- They don't cover inventing pieces, reading a date or a board's file, or turning the results into
+  words and drawings.
 - The claims share the program's calendar and board, and its idea of which squares show a date.
 - They take Stet's threads and locks on trust.
 
@@ -89,6 +144,7 @@ If one of these fails, the command panics before it prints a puzzle.
 - The threads' shares are for the same pieces, and between them have each prefix exactly once.
 - One solution for each date, and the one that's printed, keeps the rules: every piece is used once,
   in one of its placements, with no overlap, and only the date shows.
+- With `--date`, every solution of that date keeps those rules, and no two are the same.
 - Each piece's placements fit in its eight lanes of the lookahead, and in the links' bundles.
 
 ## What's only tested
@@ -100,6 +156,12 @@ If one of these fails, the command panics before it prints a puzzle.
   compared with a second plain search that has its own board (src/plain.tests), and with the 24,405
   solutions that are known for the classic A-Puzzle-A-Day pieces.
 - Which of the cruellest day's solutions is printed, and that it's the same on any number of threads.
+- How ties between pieces to take off are broken, how many pieces a hint adds and which, and the words
+  and drawings of the help. test/stuck.py checks these for random boards, with a search of its own.
+- That the solution which help draws depends only on the puzzle, the date and the staying pieces, and
+  is the report's for the cruellest day.
+- Reading dates and boards, and the messages for their mistakes.
+- That `--date all` prints just what the 366 dates do (test/book.sh).
 - That the seeds from 0 to 199 print just what they did before the program was tuned (test/hunt.sh).
 - That the pieces have four to six squares, hold together and are all different.
 - That the pieces are drawn as they are, and what's printed is what was counted. test/recount.py

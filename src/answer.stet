@@ -29,6 +29,9 @@ pub Dates is FromText {
 
 // `placed` is what's on the board now, or none if that wasn't given.
 pub fn of(problem: Puzzle, dates: Dates, placed: Layout?, more: Hint) -> Text {
+  // One date's answer is for that date, with the same board and hint.
+  claim if dates is :only(date) { result == for_date(problem, date, placed, more) }
+
   match dates {
     :all => parallel.map(calendar.dates(), date => for_date(problem, date, placed, more)).join("")
     :only(date) => for_date(problem, date, placed, more)

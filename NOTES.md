@@ -1,7 +1,8 @@
 # Notes
 
 ## Open questions
-None.
+- What should `--kindest N` do when all N sets miss a date? The ticket asks for the kindest of them,
+  but rules 1 and 6 forbid handing one over. So it says that they all missed one, and exits with 1.
 
 ## Rules that must always hold
 1. The pieces that I saw out can expose every date of the year, February 29 included.
@@ -10,12 +11,16 @@ None.
 3. No day has fewer solutions than the cruellest, and of the days that tie it's the earliest.
 4. A whole solution that's printed works: each piece is used once, none overlaps another or the edge,
    and only that day's month and number show.
-5. A seed gives me the same pieces, totals and cruellest day on any number of cores.
+5. A seed gives me the same pieces, totals and cruellest day on any number of cores. So do a seed and
+   `--kindest N`, in the report and in help alike.
 6. If no set works, the command says so and fails. It never hands me a set that misses a date.
 7. A full count takes seconds: the inner search never allocates, and no core is left without work.
 8. Help never misleads me. The pieces drawn are all part of one real solution for that date, staying
    pieces never move, and I'm never told to take off more than I must.
 9. A bigger hint only adds pieces to a smaller one, on any number of cores.
+10. With `--kindest N`, none of the seed's first N sets is kinder than the one that I get. A set is
+    kinder if its cruellest day has more solutions, or as many and its 366 dates have more in all.
+    Of equally kind sets, I get the one with the lowest number.
 
 ## Other rules
 - Pieces may be turned and flipped, so both faces of the wood get used.
@@ -27,12 +32,15 @@ None.
 - A piece has four, five or six squares, joined by their sides. No two in a set are alike, even when
   turned or flipped.
 - `--tries` only says when to give up. A seed's puzzle is the same for any number that reaches it.
+- `--kindest` with `--tries` is refused under `--kindest`'s name, even if a value is wrong too.
+- In the report's first line, set 1,000 is written with a comma, as N is.
 - Which solution is drawn depends only on the puzzle, the date and the staying pieces. For the
   cruellest day with no staying piece, it's the report's.
 - In a `--placed` file, a tab, a capital letter or a byte-order mark is a wrong mark. A line with
   only spaces and carriage returns is blank.
 - The file's rows are checked from the top, so a wrong row is named even if there aren't seven.
-- A file that can't be read or has wrong rows exits with 2 even if `--tries` would run out. A letter
-  can only be checked once there's a puzzle, so there running out comes first.
+- A file that can't be read or has wrong rows exits with 2 even if `--tries` or `--kindest` would
+  run out of sets. A letter can only be checked once there's a puzzle, so there running out comes
+  first.
 - A failure prints nothing on standard output, unless it's the printing that fails partway, as on a
   full disk.

@@ -13,7 +13,7 @@ pub type Tries = Int where it >= 1
 pub type Design {
   pub readonly puzzle: Puzzle,
   pub readonly census: Census,
-  pub readonly rejected: Size,
+  pub readonly index: Size,  // how many of the seed's sets come before this one
 }
   claim is_count_of(@census, @puzzle) and not misses_a_date(@puzzle)
 
@@ -36,12 +36,12 @@ pub fn first_survivor(seed: u64, tries: Tries, threads: ThreadCount) -> Design? 
   // It's the seed's next set after those that were rejected. Each of those did miss a date, so no
   // good set is passed over, and it doesn't give up early.
   claim if result is some(design) {
-    design.rejected < tries
-      and nth_attempt(seed, design.rejected) is some(kept)
+    design.index < tries
+      and nth_attempt(seed, design.index) is some(kept)
       and identical(design.puzzle, kept.candidate)
   }
 
-  claim every number in 0..(result?.rejected else tries) { is_hopeless(seed, number) }
+  claim every index in 0..(result?.index else tries) { is_hopeless(seed, index) }
 
   // Each count gets all of the threads.
   claim before count.every_solution(_, given) { given == threads }
@@ -51,20 +51,33 @@ pub fn first_survivor(seed: u64, tries: Tries, threads: ThreadCount) -> Design? 
     invariant rejected == 0
       or nth_attempt(seed, rejected - 1) is some(earlier) and identical(rng, earlier.rng)
     invariant if rejected == 0 { identical(rng, random.new(seed)) }
-    invariant every number in 0..rejected { is_hopeless(seed, number) }
+    invariant every index in 0..rejected { is_hopeless(seed, index) }
 
     attempt = next_attempt(rng)
     prove nth_attempt(seed, rejected) is some(this) and identical(this, attempt)
     rng = attempt.rng
-    if misses_an_awkward_date(attempt.candidate) { continue }
-
-    census = count.every_solution(attempt.candidate, threads)
-    if shows_every_date(attempt.candidate, census) {
-      return Design { puzzle: take attempt.candidate, census, rejected }
-    }
+    if if_it_survives(take attempt.candidate, rejected, threads) is some(design) { return design }
   }
 
   none
+}
+
+// Counts a set's solutions, or returns none if it misses a date.
+fn if_it_survives(take candidate: Puzzle, index: Size, threads: ThreadCount) -> Design? {
+  claim (result is none) == misses_a_date(old candidate)
+  claim if result is some(design) {
+    design.index == index
+      and identical(design.puzzle, old candidate)
+      and every date: Date { has_evidence(design.puzzle, design.census, date) }
+  }
+
+  if misses_an_awkward_date(candidate) { return none }
+  census = count.every_solution(candidate, threads)
+  if shows_every_date(candidate, census) {
+    Design { puzzle: candidate, census, index }
+  } else {
+    none
+  }
 }
 
 // A set to try, and the generator that makes the next.
@@ -116,15 +129,15 @@ spec fn is_count_of(census: Census, candidate: Puzzle) -> Bool {
   }
 }
 
-// The seed's sets are numbered from 0. This is only none if inventing one panics or never ends.
-spec fn nth_attempt(seed: u64, number: Int) -> Attempt? {
-  if number <= 0 { return attempt_if_it_returns(random.new(seed)) }
-  before = try nth_attempt(seed, number - 1)
+// The first set's index is 0. This is only none if inventing one panics or never ends.
+spec fn nth_attempt(seed: u64, index: Int) -> Attempt? {
+  if index <= 0 { return attempt_if_it_returns(random.new(seed)) }
+  before = try nth_attempt(seed, index - 1)
   attempt_if_it_returns(before.rng)
 }
 
 fn attempt_if_it_returns(rng: Rng) -> Attempt? { next_attempt(rng) }
 
-spec fn is_hopeless(seed: u64, number: Int) -> Bool {
-  nth_attempt(seed, number) is some(attempt) and misses_a_date(attempt.candidate)
+spec fn is_hopeless(seed: u64, index: Int) -> Bool {
+  nth_attempt(seed, index) is some(attempt) and misses_a_date(attempt.candidate)
 }

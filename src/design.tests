@@ -20,7 +20,7 @@ test "the survivor is the seed's first set that the plain search finds no fault 
   set_time_limit(120s)
   design = first_survivor(7, 100, 2) else panic("seed 7 has a survivor")
   var rng = random.new(7)
-  expect design.rejected == 1
+  expect design.index == 1
   expect dates_missed_by(invent.pieces(edit rng)) > 0
   expect design.puzzle.pieces == invent.pieces(edit rng)
   expect dates_missed_by(design.puzzle.pieces) == 0

@@ -13,7 +13,7 @@ data Findings { total: Int, cruellest: Date, fewest: Size, layout: Layout }
 pub fn of(seed: u64, chosen: Design) -> Text {
   Findings { total, cruellest, fewest, layout } = findings_for(chosen)
   [
-    "Seed {seed}, after rejecting {chosen.rejected.with_noun("set", "sets")} that missed a date.\n",
+    "Seed {seed}, after rejecting {chosen.index.with_noun("set", "sets")} that missed a date.\n",
     "The board:\n{picture.of_board([])}",
     "The pieces, which may be turned and flipped:\n{picture.of_pieces(chosen.puzzle.pieces)}",
     "The 366 dates have {total.with_commas()} solutions in all.\n"

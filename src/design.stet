@@ -1,4 +1,4 @@
-// Tries one set of pieces after another, until one can expose every date.
+// Tries one set of pieces after another, and keeps the first or the kindest that misses no date.
 import parallel
 import random { Rng }
 import ./calendar { Date }
@@ -9,6 +9,7 @@ import ./model
 import ./puzzle { Puzzle }
 
 pub type Tries = Int where it >= 1
+pub type SetCount = Int where 1 <= it <= 1000
 
 pub type Design {
   pub readonly puzzle: Puzzle,
@@ -60,6 +61,27 @@ pub fn first_survivor(seed: u64, tries: Tries, threads: ThreadCount) -> Design? 
   }
 
   none
+}
+
+// Returns the kindest of the seed's first sets, or none if they all miss a date. A set that misses
+// one needs no count, as any set that doesn't is kinder.
+pub fn kindest(seed: u64, set_count: SetCount, threads: ThreadCount) -> Design? {
+  var rng = random.new(seed), best: Design? = none
+  for index in 0..set_count {
+    attempt = next_attempt(rng)
+    rng = attempt.rng
+    design = if_it_survives(take attempt.candidate, index, threads) else continue
+    if best is some(rival) and design.kindness() <= rival.kindness() { continue }
+    best = design
+  }
+
+  best
+}
+
+// The cruellest day's solutions, and then those of all the dates. The greater pair is the kinder.
+fn Design.kindness(self) -> (Int, Int) {
+  solutions = @census.tally
+  (solutions.solutions_on(solutions.cruellest()), solutions.total())
 }
 
 // Counts a set's solutions, or returns none if it misses a date.

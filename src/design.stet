@@ -11,6 +11,9 @@ import ./puzzle { Puzzle }
 pub type Tries = Int where it >= 1
 pub type SetCount = Int where 1 <= it <= 1000
 
+// Which set to keep, and how many to look at.
+pub type Goal = first_of(Tries) | kindest_of(SetCount)
+
 pub type Design {
   pub readonly puzzle: Puzzle,
   pub readonly census: Census,
@@ -28,8 +31,16 @@ const awkward_dates: List<Date> = [
   7_15, 2_02, 4_14, 7_24, 9_06, 4_15, 9_02, 10_02,
 ].map(month_day => Date { month: month_day / 100, day: month_day % 100 })
 
+// Returns none if every set that it looks at misses a date.
+pub fn choose(seed: u64, goal: Goal, threads: ThreadCount) -> Design? {
+  match goal {
+    :first_of(tries) => first_survivor(seed, tries, threads)
+    :kindest_of(set_count) => kindest(seed, set_count, threads)
+  }
+}
+
 // Returns the seed's first set that misses no date, or none if all of its first `tries` sets do.
-pub fn first_survivor(seed: u64, tries: Tries, threads: ThreadCount) -> Design? {
+fn first_survivor(seed: u64, tries: Tries, threads: ThreadCount) -> Design? {
   claim if result is some(design) {
     every date: Date { has_evidence(design.puzzle, design.census, date) }
   }
@@ -65,7 +76,7 @@ pub fn first_survivor(seed: u64, tries: Tries, threads: ThreadCount) -> Design? 
 
 // Returns the kindest of the seed's first sets, or none if they all miss a date. A set that misses
 // one needs no count, as any set that doesn't is kinder.
-pub fn kindest(seed: u64, set_count: SetCount, threads: ThreadCount) -> Design? {
+fn kindest(seed: u64, set_count: SetCount, threads: ThreadCount) -> Design? {
   var rng = random.new(seed), best: Design? = none
   for index in 0..set_count {
     attempt = next_attempt(rng)

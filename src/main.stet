@@ -1,5 +1,6 @@
-// calendar-puzzle [--seed N] [--tries N] [--threads N]
-// calendar-puzzle --seed N --date MM-DD|all [--placed FILE] [--hint N] [--tries N] [--threads N]
+// calendar-puzzle [--seed N] [--tries N | --kindest N] [--threads N]
+// calendar-puzzle --seed N [--tries N | --kindest N] [--threads N]
+//   --date MM-DD|all [--placed FILE] [--hint N]
 import cli
 import cores
 import io
@@ -7,7 +8,7 @@ import system
 import ./answer
 import ./columns { max_pieces }
 import ./count
-import ./design
+import ./design { Goal }
 import ./hint { Hint }
 import ./painting { Layout }
 import ./placed
@@ -17,53 +18,62 @@ import ./report
 // the day that has the fewest, or any day that you ask for.
 data Options {
   seed: u64?,  // the same seed gives the same puzzle (default: a random one)
-  tries: design.Tries = 1000,  // how many sets of pieces to try before giving up
+  tries: design.Tries?,  // how many sets of pieces to try before giving up (default: 1000)
+  kindest: design.SetCount?,  // of the first N sets, take the one whose hardest day is easiest
   threads: count.ThreadCount?,  // how many threads to use (default: one for each core)
   date: answer.Dates?,  // solve this date, or every date for "all", in place of the report
   placed: cli.File?,  // the board as it is now: seven rows of a to h, or . for a bare square
   hint: Hint?,  // draw only this many more pieces of the solution
 }
-  where date is none or seed is not none, "--date needs --seed",
+  where kindest is none or tries is none, "--kindest can't be used with --tries",
+    date is none or seed is not none, "--date needs --seed",
     hint is none or date is not none, "--hint needs --date",
     placed is none or date is not none, "--placed needs --date",
     placed is none or date != :all, "--placed can't be used with --date all"
 
 Options is cli.Cli { date as "--date MM-DD", placed as "--placed FILE" }
 
+fn Options.goal(self) -> Goal {
+  if @kindest is some(set_count) { :kindest_of(set_count) } else { :first_of(@tries else 1000) }
+}
+
 fn main() -> u8 {
-  // It looks for a set with the seed and the tries that were asked for.
+  // It looks for a set with the seed, and the tries or the --kindest, that were asked for.
   claim cli.read<Options> called
   claim after cli.read<Options>(_, _, _, _, _) returned _ {
-    design.first_survivor called or is_board_wrong()
+    design.choose called or is_board_wrong()
   }
 
-  claim before design.first_survivor(seed, tries, _) {
+  claim before design.choose(seed, goal, _) {
     any cli.read<Options>(_, _, _, _, _) returned asked {
-      tries == asked.tries and (asked.seed is none or asked.seed == seed)
+      (asked.seed is none or asked.seed == seed) and match goal {
+        :first_of(tries) => asked.kindest is none and tries == (asked.tries else 1000)
+        :kindest_of(set_count) => asked.kindest == set_count and asked.tries is none
+      }
     }
   }
 
   // It counts on as many threads as were asked for.
-  claim before design.first_survivor(_, _, threads) {
+  claim before design.choose(_, _, threads) {
     any cli.read<Options>(_, _, _, _, _) returned asked {
       asked.threads is none or asked.threads == threads
     }
   }
 
-  // A report is the survivor's, under the seed that it came from, and only if no date was given.
-  claim before report.of(seed, reported) {
-    any design.first_survivor(tried, _, _) returned found {
-      tried == seed and found is some(survivor) and identical(survivor, reported)
+  // A report is the survivor's, under the seed and the goal that gave it, and only with no date.
+  claim before report.of(seed, goal, reported) {
+    any design.choose(tried, sought, _) returned found {
+      tried == seed and sought == goal and found is some(survivor) and identical(survivor, reported)
     }
   }
 
-  claim before report.of(_, _) {
+  claim before report.of(_, _, _) {
     any cli.read<Options>(_, _, _, _, _) returned asked { asked.date is none }
   }
 
   // An answer is for the survivor's puzzle, and the date, the hint and the board that were given.
   claim before answer.of(problem, _, _, _) {
-    any design.first_survivor(_, _, _) returned found {
+    any design.choose(_, _, _) returned found {
       found is some(survivor) and identical(survivor.puzzle, problem)
     }
   }
@@ -82,16 +92,16 @@ fn main() -> u8 {
 
   // It prints nothing but one of those.
   claim before Console.print(printed) {
-    (any report.of(_, _) returned text { printed == text.trim_end() })
+    (any report.of(_, _, _) returned text { printed == text.trim_end() })
       or any answer.of(_, _, _, _) returned text { printed == text.trim_end() }
   }
 
   // With a survivor it always prints, unless the board is wrong. A failure prints nothing.
-  claim if design.first_survivor returned some(_) and not is_board_wrong() {
+  claim if design.choose returned some(_) and not is_board_wrong() {
     result == 0 and Console.print.calls.size == 1
   }
 
-  claim if design.first_survivor returned none { result == 1 and Console.print never called }
+  claim if design.choose returned none { result == 1 and Console.print never called }
   claim if is_board_wrong() { result == 2 and Console.print never called }
   claim not is_board_wrong()
     or any cli.read<Options>(_, _, _, _, _) returned asked { asked.placed is not none }
@@ -106,10 +116,8 @@ fn main() -> u8 {
   threads = options.threads else cores.count()
   cores.at_most(threads)
 
-  chosen = design.first_survivor(seed, options.tries, threads) else return io.report(
-    1,
-    "calendar-puzzle: with seed {seed} and --tries {options.tries}, every set missed a date",
-  )
+  goal = options.goal()
+  chosen = design.choose(seed, goal, threads) else return admit_failure(seed, goal)
 
   if on_board is some(layout) {
     placed.check_shapes(layout, chosen.puzzle.placements) catch e { return refuse_board("{e}") }
@@ -118,11 +126,20 @@ fn main() -> u8 {
   text = if options.date is some(dates) {
     answer.of(chosen.puzzle, dates, on_board, options.hint else max_pieces)
   } else {
-    report.of(seed, chosen)
+    report.of(seed, goal, chosen)
   }
 
   Console.print(text.trim_end())
   0
+}
+
+fn admit_failure(seed: u64, goal: Goal) -> u8 {
+  limit: LogLine = match goal {
+    :first_of(tries) => "--tries {tries}"
+    :kindest_of(set_count) => "--kindest {set_count}"
+  }
+
+  io.report(1, "calendar-puzzle: with seed {seed} and {limit}, every set missed a date")
 }
 
 fn refuse_board(reason: Str) -> u8 {

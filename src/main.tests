@@ -241,3 +241,69 @@ test "a board needs one date" with scenarios {
     expect run_with_board("", "--date all") == refused("--placed can't be used with --date all")
   })
 }
+
+const seed_7_of_10: [u8] = embed "../test/seed-7-kindest-10.txt"
+const seed_6_of_1: [u8] = embed "../test/seed-6-kindest-1.txt"
+const seed_9_of_18: [u8] = embed "../test/seed-9-kindest-18.txt"
+const seed_445_of_5: [u8] = embed "../test/seed-445-kindest-5.txt"  // Sets 3 and 5 tie.
+
+fn reported(file: [u8]) -> CommandResult { CommandResult { stdout: file.utf8_lossy() } }
+
+test "it reports the kindest of the first sets" with scenarios {
+  set_time_limit(120s)
+  with_tool(() => {
+    expect run_command("--seed 7 --kindest 10") == reported(seed_7_of_10)
+    expect run_command("--seed 6 --kindest 1") == reported(seed_6_of_1)
+    expect run_command("--seed 9 --kindest 18 --threads 3") == reported(seed_9_of_18)
+    expect run_command("--seed 445 --kindest 5") == reported(seed_445_of_5)
+  })
+}
+
+test "help is for the kindest set's pieces" with scenarios {
+  set_time_limit(120s)
+  marks = "aa.bbb\naaabbb\nfah.ccg\nffhcccg\nfehhddg\nfedddgg\neee\n"
+  expected = """
+    March 5 has 69 solutions.
+    Take off: b, c, h.
+    Ways to finish: 1.
+    ┌───────┬───┬───────────┐
+    │ a   a │Mar│ c   c   c │
+    │       └───┤       ┌───┤
+    │ a   a   a │ c   c │ h │
+    ├───┐   ┌───┴───┬───┤   ├───┐
+    │ f │ a │ b   b │ 5 │ h │ g │
+    │   └───┤       ├───┘   │   │
+    │ f   f │ b   b │ h   h │ g │
+    │   ┌───┤       ├───────┤   │
+    │ f │ e │ b   b │ d   d │ g │
+    │   │   ├───────┘   ┌───┘   │
+    │ f │ e │ d   d   d │ g   g │
+    ├───┘   └───┬───────┴───────┘
+    │ e   e   e │
+    └───────────┘
+    """
+  with_tool(() => {
+    expect run_with_board(marks, "--kindest 10 --date 03-05") == printed(expected)
+    expect run_command("--seed 0 --kindest 21 --date 02-29 --hint 0")
+      == printed("February 29 has 553 solutions.")
+  })
+}
+
+test "no set is the kindest if they all miss a date" with scenarios {
+  message = "calendar-puzzle: with seed 0 and --kindest 4, every set missed a date\n"
+  with_tool(() => {
+    expect run_command("--seed 0 --kindest 4") == CommandResult { exit_code: 1, stderr: message }
+    expect run_command("--seed 0 --kindest 4 --date 01-01")
+      == CommandResult { exit_code: 1, stderr: message }
+  })
+}
+
+test "--kindest has to be in range, and can't go with --tries" with scenarios {
+  with_tool(() => {
+    expect run_command("--seed 7 --kindest 0") == refused("--kindest must be 1 to 1000")
+    expect run_command("--seed 7 --kindest 1001") == refused("--kindest must be 1 to 1000")
+    expect run_command("--seed 7 --kindest 10 --tries 1000")
+      == refused("--kindest can't be used with --tries")
+    expect run_command("--kindest 10 --date 01-01") == refused("--date needs --seed")
+  })
+}

@@ -1,6 +1,6 @@
 // What the command prints for a finished design. Nothing in it depends on the number of threads.
 import ./calendar { Date }
-import ./design { Design }
+import ./design { Design, Goal }
 import ./model { solutions_on }
 import ./painting { Layout }
 import ./picture
@@ -10,16 +10,23 @@ import ./tally { is_earlier }
 // What there is to say about the solutions.
 data Findings { total: Int, cruellest: Date, fewest: Size, layout: Layout }
 
-pub fn of(seed: u64, chosen: Design) -> Text {
+pub fn of(seed: u64, goal: Goal, chosen: Design) -> Text {
   Findings { total, cruellest, fewest, layout } = findings_for(chosen)
   [
-    "Seed {seed}, after rejecting {chosen.index.with_noun("set", "sets")} that missed a date.\n",
+    "Seed {seed}, {how_it_was_chosen(goal, chosen.index)}.\n",
     "The board:\n{picture.of_board([])}",
     "The pieces, which may be turned and flipped:\n{picture.of_pieces(chosen.puzzle.pieces)}",
     "The 366 dates have {total.with_commas()} solutions in all.\n"
       + "The cruellest day is {cruellest}, with {fewest.with_noun("solution", "solutions")}:\n"
       + picture.of_board(layout),
   ].join("\n")
+}
+
+fn how_it_was_chosen(goal: Goal, index: Size) -> Text {
+  match goal {
+    :first_of(_) => "after rejecting {index.with_noun("set", "sets")} that missed a date"
+    :kindest_of(sets) => "set {(index + 1).with_commas()}, the kindest of {sets.with_commas()}"
+  }
 }
 
 // The numbers and the day are what the plain search gives, so the pieces alone decide them.

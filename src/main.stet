@@ -106,7 +106,7 @@ fn main() -> u8 {
   claim not is_board_wrong()
     or any cli.read<Options>(_, _, _, _, _) returned asked { asked.placed is not none }
 
-  options = cli.read<Options>("calendar-puzzle") catch e { return cli.report(e) }
+  options = cli.read<Options>("calendar-puzzle") catch e { return refuse_options(e) }
   var on_board: Layout? = none
   if options.placed is some(file) {
     on_board = placed.parse(io.read(file.path())) catch e { return refuse_board("{e}") }
@@ -132,6 +132,18 @@ fn main() -> u8 {
   Console.print(text.trim_end())
   0
 }
+
+// cli stops at a bad value before it looks for a clash, but --kindest with --tries has to be
+// refused as such whatever their values.
+fn refuse_options(mistake: cli.Error) -> u8 {
+  if is_given("--kindest") and is_given("--tries") {
+    return cli.report(cli.invalid("calendar-puzzle", "--kindest can't be used with --tries"))
+  }
+
+  cli.report(mistake)
+}
+
+fn is_given(option: Str) -> Bool { Env.args().any(word => word.cut('=').0 == option) }
 
 fn admit_failure(seed: u64, goal: Goal) -> u8 {
   limit: LogLine = match goal {

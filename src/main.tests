@@ -307,3 +307,13 @@ test "--kindest has to be in range, and can't go with --tries" with scenarios {
     expect run_command("--kindest 10 --date 01-01") == refused("--date needs --seed")
   })
 }
+
+test "--kindest with --tries is refused as such, whatever their values" with scenarios {
+  clash = refused("--kindest can't be used with --tries")
+  with_tool(() => {
+    for tries in ["1", "0", "-1", "many", "99999999999999999999"] {
+      expect run_command("--kindest 10 --tries {tries}") == clash
+      expect run_command("--tries={tries} --kindest=0") == clash
+    }
+  })
+}

@@ -36,9 +36,9 @@ def mask(cells):
     return sum(1 << (7 * row + column) for row, column in cells)
 
 
-def check(seed):
+def check(seed, *options):
     """Returns how many dates have the fewest solutions."""
-    command = [os.environ["PROGRAM"], "--seed", str(seed)]
+    command = [os.environ["PROGRAM"], "--seed", str(seed), *options]
     printed = subprocess.run(command, check=True, capture_output=True, encoding="utf-8").stdout
     labels, pieces, solution = map(read_drawing, re.split(r"(?m)^(?:[A-Z].*\n)+", printed)[2:])
     board = set().union(*labels.values())
@@ -75,3 +75,4 @@ def check(seed):
 if __name__ == "__main__":
     check(7)
     assert check(2) == 3, "three dates tie for the fewest solutions"
+    check(9, "--kindest", "18")

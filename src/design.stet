@@ -33,6 +33,15 @@ const awkward_dates: List<Date> = [
 
 // Returns none if every set that it looks at misses a date.
 pub fn choose(seed: u64, goal: Goal, threads: ThreadCount) -> Design? {
+  claim match goal {
+    :first_of(tries) => any first_survivor(tried, limit, given) returned found {
+      tried == seed and limit == tries and given == threads and identical(found, result)
+    }
+    :kindest_of(set_count) => any kindest(tried, limit, given) returned found {
+      tried == seed and limit == set_count and given == threads and identical(found, result)
+    }
+  }
+
   match goal {
     :first_of(tries) => first_survivor(seed, tries, threads)
     :kindest_of(set_count) => kindest(seed, set_count, threads)
@@ -77,9 +86,34 @@ fn first_survivor(seed: u64, tries: Tries, threads: ThreadCount) -> Design? {
 // Returns the kindest of the seed's first sets, or none if they all miss a date. A set that misses
 // one needs no count, as any set that doesn't is kinder.
 fn kindest(seed: u64, set_count: SetCount, threads: ThreadCount) -> Design? {
+  claim if result is some(design) {
+    is_kindest(seed, set_count, design)
+      and every date: Date { has_evidence(design.puzzle, design.census, date) }
+  }
+
+  claim if result is none {
+    every index in 0..set_count { is_hopeless(seed, index) }
+  }
+
+  // Each count gets all of the threads.
+  claim before count.every_solution(_, given) { given == threads }
+
   var rng = random.new(seed), best: Design? = none
   for index in 0..set_count {
+    invariant index == 0
+      or nth_attempt(seed, index - 1) is some(earlier) and identical(rng, earlier.rng)
+    invariant if index == 0 { identical(rng, random.new(seed)) }
+    invariant if best is none {
+      every other in 0..index { is_hopeless(seed, other) }
+    }
+
+    invariant if best is some(kept) {
+      is_kindest(seed, index, kept)
+        and every date: Date { has_evidence(kept.puzzle, kept.census, date) }
+    }
+
     attempt = next_attempt(rng)
+    prove nth_attempt(seed, index) is some(this) and identical(this, attempt)
     rng = attempt.rng
     design = if_it_survives(take attempt.candidate, index, threads) else continue
     if best is some(rival) and design.kindness() <= rival.kindness() { continue }
@@ -91,6 +125,8 @@ fn kindest(seed: u64, set_count: SetCount, threads: ThreadCount) -> Design? {
 
 // The cruellest day's solutions, and then those of all the dates. The greater pair is the kinder.
 fn Design.kindness(self) -> (Int, Int) {
+  claim result.0 == fewest_solutions(@puzzle) and result.1 == total_solutions(@puzzle)
+
   solutions = @census.tally
   (solutions.solutions_on(solutions.cruellest()), solutions.total())
 }
@@ -173,4 +209,63 @@ fn attempt_if_it_returns(rng: Rng) -> Attempt? { next_attempt(rng) }
 
 spec fn is_hopeless(seed: u64, index: Int) -> Bool {
   nth_attempt(seed, index) is some(attempt) and misses_a_date(attempt.candidate)
+}
+
+// It's one of the seed's first sets. None of those is kinder, and it's kinder than any before it.
+spec fn is_kindest(seed: u64, set_count: Int, design: Design) -> Bool {
+  design.index < set_count
+    and nth_attempt(seed, design.index) is some(kept)
+    and identical(design.puzzle, kept.candidate)
+    and every index in 0..set_count {
+      nth_attempt(seed, index) is some(other)
+        and not is_kinder(other.candidate, design.puzzle)
+        and (index >= design.index or is_kinder(design.puzzle, other.candidate))
+    }
+}
+
+spec fn is_kinder(a: Puzzle, b: Puzzle) -> Bool {
+  fewest_solutions(a) > fewest_solutions(b)
+    or (fewest_solutions(a) == fewest_solutions(b) and total_solutions(a) > total_solutions(b))
+}
+
+// What the plain search finds for the cruellest day.
+spec fn fewest_solutions(candidate: Puzzle) -> Int {
+  claim every date: Date { result <= model.solutions_on(candidate.placements, date) }
+  claim any date: Date { result == model.solutions_on(candidate.placements, date) }
+
+  fewest_among(candidate, calendar.dates())
+}
+
+spec fn fewest_among(candidate: Puzzle, dates: [Date]) -> Int {
+  require not dates.is_empty()
+  claim every date in dates { result <= model.solutions_on(candidate.placements, date) }
+  claim any date in dates { result == model.solutions_on(candidate.placements, date) }
+
+  last = model.solutions_on(candidate.placements, dates[dates.size - 1])
+  if dates.size == 1 { last } else { min(fewest_among(candidate, dates[..dates.size - 1]), last) }
+}
+
+spec fn total_solutions(candidate: Puzzle) -> Int {
+  calendar.dates().sum(date => model.solutions_on(candidate.placements, date))
+}
+
+// Whatever the threads do, a seed and a number of sets leave only one choice.
+pub proof fn only_one_is_kindest(seed: u64, set_count: SetCount, a: Design, b: Design) {
+  require is_kindest(seed, set_count, a), is_kindest(seed, set_count, b)
+  claim a.index == b.index and identical(a.puzzle, b.puzzle)
+}
+
+// No set that was passed over would have made every day easier than my hardest.
+pub proof fn no_gentler_set_is_passed_over(
+  seed: u64,
+  set_count: SetCount,
+  kept: Design,
+  index: Int,
+  mine: Date,
+) {
+  require is_kindest(seed, set_count, kept), 0 <= index < set_count
+  claim nth_attempt(seed, index) is some(other) and any theirs: Date {
+    model.solutions_on(other.candidate.placements, theirs)
+      <= model.solutions_on(kept.puzzle.placements, mine)
+  }
 }

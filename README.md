@@ -3,8 +3,9 @@
 Designs a wooden puzzle: a board of 12 months and 31 days, and eight pieces that cover everything
 except today's date. It invents sets of pieces from a seed, rejects any that miss a date, and counts
 every solution of the first one that doesn't, with dancing links on all cores. Then it draws the
-board and the pieces, and solves the cruellest day, which is the one with the fewest solutions. Once
-the puzzle is sawn, it can solve any other day, give hints, and help when you're stuck.
+board and the pieces, and solves the cruellest day, which is the one with the fewest solutions. It
+can also pick the kindest of many sets. Once the puzzle is sawn, it can solve any other day, give
+hints, and help when you're stuck.
 
     stet build -o tmp/calendar-puzzle
     tmp/calendar-puzzle --seed 7
@@ -33,6 +34,7 @@ the puzzle is sawn, it can solve any other day, give hints, and help when you're
 |-|-|
 | `--seed N` | From 0 to 2^64 - 1. Without it, the command picks a seed and prints it. |
 | `--tries N` | How many sets to try, 1,000 by default. About one set in five works. |
+| `--kindest N` | From 1 to 1,000. Take the kindest of the seed's first N sets. It can't go with `--tries`. |
 | `--threads N` | From 1 to 256, and one for each core by default. It never changes the output. |
 | `--date MM-DD` | In place of the report, count that date's solutions and draw one. It needs `--seed`. |
 | `--date all` | An answer book: the same for each of the 366 dates, in order. |
@@ -43,6 +45,26 @@ It exits with 1 if every set missed a date, with 2 for a bad option or a bad `--
 101 if it panics or can't write its output. On four cores, the seeds from 0 to 199 take about 3.3 s in
 all. Of those, seed 11 has the most solutions, 231,259, and takes 0.04 s and 3.7 MB. Its answer book
 takes 0.4 s, or 1.1 s on one thread.
+
+## A kinder set
+The first set that works is often hard: seed 7's has a day with one solution. `--kindest N` looks at
+the seed's first N sets, and takes the one whose cruellest day has the most solutions. Of those that
+tie, it takes the one with the most over the 366 dates, and then the one with the lowest number. The
+sets are numbered from 1, and those that miss a date are among the N, though they're never chosen.
+
+    tmp/calendar-puzzle --seed 7 --kindest 10
+
+[Its report](test/seed-7-kindest-10.txt), whose cruellest day has 13 solutions, begins:
+
+    Seed 7, set 3, the kindest of 10.
+
+**Write down N along with the seed, since you'll need both to get help.** With another N, or none,
+the answer may be for other pieces.
+
+    tmp/calendar-puzzle --seed 7 --kindest 10 --date 03-05 --hint 2
+
+`--kindest 1000` takes under 2 s and 7 MB on four cores, or 5 s on one thread. Help takes as long,
+since it picks the set again.
 
 ## When you're stuck
 Write the board's seven rows in a file, with each piece's letter from the report, and a dot for a bare
@@ -88,7 +110,7 @@ With `--hint 0` and no staying piece, no board is drawn.
 | columns, links | The puzzle as an exact cover problem that covers every date, and dancing links |
 | search, lookahead, memo | The search and its prefixes, seeing dead ends early, and recalling endings |
 | painting, puzzle, preference | A solution, the rules that it keeps, and which one is printed |
-| invent, design | Growing pieces, and rejecting sets |
+| invent, design | Growing pieces, rejecting sets, and picking the kindest |
 | count, share, census, tally | The threads, what each hands in, and each date's count and example |
 | placed, advice, hint | Reading a board, what to take off it, and how much of a solution to show |
 | picture, report, answer, main | The drawings, the words and the command |
@@ -108,8 +130,12 @@ on the lowest open square, with no links, markers, lookahead, memo, prefixes or 
   - A solution is tallied once, under the date that it shows, and adding tallies loses nothing.
 - **A puzzle's placements are all the ways to turn, flip and slide its pieces onto the board,** with
   no others, and none twice.
-- **The set that's kept is the seed's first that misses no date.** Every set before it does miss
-  one, for which no layout at all keeps the rules. Failure is admitted only if all the tries miss one.
+- **Without `--kindest`, the set that's kept is the seed's first that misses no date.** Every set
+  before it does miss one, for which no layout at all keeps the rules. Failure is admitted only if all
+  the tries miss one.
+- **With `--kindest N`, it's one of the seed's first N, and none of those is kinder,** by the plain
+  search's counts. It's kinder than every set before it, and it misses no date. Only one set can be
+  all that, so the number of threads can't change which. Failure is admitted only if all N miss a date.
 - **The total, the cruellest day and its count are the plain search's.** Each date is in the total
   once. No date has fewer solutions than the cruellest, and every earlier date has more. So the
   number of threads can't change these, or the pieces.
@@ -122,10 +148,10 @@ on the lowest open square, with no links, markers, lookahead, memo, prefixes or 
   - The ways to finish are the list's solutions that keep every staying piece.
 - **A hint shows only pieces of that solution,** and all of the staying ones. A bigger hint only adds
   pieces to a smaller one, and 8 shows them all.
-- Once it has accepted its options and any board, the command searches with the seed and the tries
-  that it was given. It prints once: the survivor's report, or with `--date` the answer for the date,
-  the board and the hint that it was given. Or else it prints nothing, and exits with 1 if no set
-  survives, or 2 if the board is wrong.
+- Once it has accepted its options and any board, the command searches with the seed, and the tries
+  or the `--kindest`, that it was given. It prints once: the kept set's report, or with `--date` that
+  set's answer for the date, the board and the hint that it was given. Or else it prints nothing, and
+  exits with 1 if no set survives, or 2 if the board is wrong.
 - The count's inner search, which exhausts a prefix and tallies its solutions, never allocates.
 - A count starts as many threads as `--threads` asks for. It has at least 64 prefixes for each,
   unless the whole search is too small for that. No batch of them is more than an even share of
@@ -161,6 +187,7 @@ If one of these fails, the command panics before it prints a puzzle.
 - That the solution which help draws depends only on the puzzle, the date and the staying pieces, and
   is the report's for the cruellest day.
 - Reading dates and boards, and the messages for their mistakes.
+- The report's first line, with the kindest set's number, and how a bad `--kindest` is refused.
 - That `--date all` prints just what the 366 dates do (test/book.sh).
 - That the seeds from 0 to 199 print just what they did before the program was tuned (test/hunt.sh).
 - That the pieces have four to six squares, hold together and are all different.

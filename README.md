@@ -117,57 +117,56 @@ With `--hint 0` and no staying piece, no board is drawn.
 | model, proofs/ | The plain search that the claims are about, and the longer proofs |
 
 ## What's proved
-"The plain search" is `solutions_on` in src/model.stet. It takes one date, and tries every placement
-on the lowest open square, with no links, markers, lookahead, memo, prefixes or threads.
+"The plain search" is a slow, simple search for one date's solutions, with no threads or shortcuts.
+It's `solutions_on` in src/model.stet.
 
-- **Each date's count is the plain search's,** on any number of threads and in any order. That the
-  threads hand in every prefix once is checked on every count, and the rest is proved:
-  - The links offer each row that fits once, and come back as they were.
-  - The lookahead never strands a square that an unused piece can reach.
-  - The markers' subtraction agrees with looking at the months and the days separately.
-  - The memo gives back just what was logged, and what it recalls has the plain search's counts.
-  - The prefixes' counts add up to the whole, and their numbers go out with none skipped or repeated.
-  - A solution is tallied once, under the date that it shows, and adding tallies loses nothing.
-- **A puzzle's placements are all the ways to turn, flip and slide its pieces onto the board,** with
-  no others, and none twice.
-- **Without `--kindest`, the set that's kept is the seed's first that misses no date.** Every set
-  before it does miss one, for which no layout at all keeps the rules. Failure is admitted only if all
-  the tries miss one.
-- **With `--kindest N`, it's one of the seed's first N, and none of those is kinder,** by the plain
-  search's counts. It's kinder than every set before it, and it misses no date. Only one set can be
-  all that, so the number of threads can't change which. Failure is admitted only if all N miss a date.
-- **The total, the cruellest day and its count are the plain search's.** Each date is in the total
-  once. No date has fewer solutions than the cruellest, and every earlier date has more. So the
-  number of threads can't change these, or the pieces.
-- **Solving a date comes back empty only if it has no solution,** which the cruellest day does have.
-- **The list that help comes from has every layout that keeps the rules on that date,** and is as long
-  as the plain search's count, like that date's part of the report's total. That its layouts are valid
-  and different is checked on every call, and from that it's proved that none is missing.
-  - The solution that's chosen is in the list, and has each staying piece where it lies.
-  - No layout that keeps the rules would let you take off fewer pieces.
-  - The ways to finish are the list's solutions that keep every staying piece.
-- **A hint shows only pieces of that solution,** and all of the staying ones. A bigger hint only adds
-  pieces to a smaller one, and 8 shows them all.
-- Once it has accepted its options and any board, the command searches with the seed, and the tries
-  or the `--kindest`, that it was given. It prints once: the kept set's report, or with `--date` that
-  set's answer for the date, the board and the hint that it was given. Or else it prints nothing, and
-  exits with 1 if no set survives, or 2 if the board is wrong.
-- The count's inner search, which exhausts a prefix and tallies its solutions, never allocates.
-- A count starts as many threads as `--threads` asks for. It has at least 64 prefixes for each,
-  unless the whole search is too small for that. No batch of them is more than an even share of
-  those that are left.
+Counting
+- **Each date's count is the plain search's,** on any number of threads and in any order. One part of
+  that is checked on every count instead: that the threads hand in each part of the search just once.
+- **The total and the cruellest day are the plain search's.** Each date is in the total once. No date
+  has fewer solutions than the cruellest, and every earlier date has more.
+- **Every way to turn, flip and slide a piece onto the board is considered,** once, and no others.
+- The inner search, where a count spends its time, never allocates.
+- A count is cut into at least 64 parts for each thread, unless it's too small for that. No thread takes
+  more at once than an even share of the parts that are left.
+
+Choosing the pieces
+- **Without `--kindest`, you get the seed's first set that misses no date.**
+- **With `--kindest N`, you get one of the seed's first N sets, and none of those is kinder.** It misses
+  no date, and of equally kind sets it's the first.
+- Either way, the number of threads can't change the set, and the command gives up only if every set
+  that it may look at misses a date. A date counts as missed only if there's no way at all to expose it.
+
+Help with a date
+- **Help takes every solution of the date into account,** and finds as many as the report counted for
+  it. That they're all valid and different is checked on every call.
+- **Its solution is a real one, in which the staying pieces don't move.**
+- **You're never told to take off more pieces than you must.**
+- The ways to finish are the solutions that keep every staying piece.
+- **A hint has only pieces of that solution,** and all of the staying ones. A bigger hint only adds
+  pieces to a smaller one, and 8 has them all.
+
+The command
+- It chooses the set by the seed, and the `--tries` or `--kindest`, that you gave.
+- Then it prints that set's report or, with `--date`, help for that set. Help with a single date is for
+  the date, the board and the hint that you gave.
+- If it gives up, it prints nothing and exits with 1. If it refuses your board, it prints nothing and
+  exits with 2.
 
 ### Where the proofs stop
 - They're about runs that finish. None says that the program never panics, or that it ends.
+- They don't cover inventing pieces, or turning the results into words and drawings.
+- They don't cover reading a date or a board's file, or that the right boards are refused.
+- They don't cover putting the answer book (`--date all`) together.
+- They don't say that the threads are really started, or that every core is kept busy.
 - In the full count, they follow how many solutions show each date, and not which piece lies where.
-- They don't cover inventing pieces, reading a date or a board's file, or turning the results into
-  words and drawings.
-- The claims share the program's calendar and board, and its idea of which squares show a date.
+- They share the program's calendar and board, its idea of which squares show a date, and its way of
+  making a seed's sets.
 - They take Stet's threads and locks on trust.
 
 ## What's checked on every run
 If one of these fails, the command panics before it prints a puzzle.
-- The threads' shares are for the same pieces, and between them have each prefix exactly once.
+- The threads' shares are for the same pieces, and between them have each part of the search once.
 - One solution for each date, and the one that's printed, keeps the rules: every piece is used once,
   in one of its placements, with no overlap, and only the date shows.
 - With `--date`, every solution of that date keeps those rules, and no two are the same.
@@ -186,7 +185,7 @@ If one of these fails, the command panics before it prints a puzzle.
   and drawings of the help. test/stuck.py checks these for random boards, with a search of its own.
 - That the solution which help draws depends only on the puzzle, the date and the staying pieces, and
   is the report's for the cruellest day.
-- Reading dates and boards, and the messages for their mistakes.
+- Reading dates and boards, refusing a letter that isn't its piece, and the messages for mistakes.
 - The report's first line, with the kindest set's number, and how a bad `--kindest` is refused.
 - That `--date all` prints just what the 366 dates do (test/book.sh).
 - That the seeds from 0 to 199 print just what they did before the program was tuned (test/hunt.sh).
@@ -194,5 +193,5 @@ If one of these fails, the command panics before it prints a puzzle.
 - That the pieces are drawn as they are, and what's printed is what was counted. test/recount.py
   reads the drawings back, and works out the total and the cruellest day with a search of its own.
 - That the lookahead does see dead ends, and the memo does recall.
-- Times are measured by hand. So is that the default is a thread for each core, and that they run
-  side by side.
+- Times are measured by hand. So is that a count starts the threads that you ask for, or one for each
+  core, and that they run side by side.

@@ -317,3 +317,13 @@ test "--kindest with --tries is refused as such, whatever their values" with sce
     }
   })
 }
+
+test "help says which puzzle it's for, so a forgotten N shows" with scenarios {
+  set_time_limit(120s)
+  with_tool(() => {
+    expect run_command("--seed 7 --date 03-05 --hint 0")
+      == printed("Seed 7, after rejecting 1 set that missed a date.\nMarch 5 has 16 solutions.")
+    expect run_command("--seed 7 --kindest 10 --date 03-05 --hint 0 --threads 3")
+      == printed("Seed 7, set 3, the kindest of 10.\nMarch 5 has 69 solutions.")
+  })
+}

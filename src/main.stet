@@ -96,6 +96,13 @@ fn main() -> u8 {
       or any answer.of(_, _, _, _) returned text { printed == text.trim_end() }
   }
 
+  // Whatever it prints begins by naming the survivor, in the words of its report.
+  claim before Console.print(printed) {
+    any design.choose(seed, goal, _) returned found {
+      found is some(survivor) and printed.starts_with(report.first_line(seed, goal, survivor.index))
+    }
+  }
+
   // With a survivor it always prints, unless the board is wrong. A failure prints nothing.
   claim if design.choose returned some(_) and not is_board_wrong() {
     result == 0 and Console.print.calls.size == 1

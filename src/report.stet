@@ -11,15 +11,22 @@ import ./tally { is_earlier }
 data Findings { total: Int, cruellest: Date, fewest: Size, layout: Layout }
 
 pub fn of(seed: u64, goal: Goal, chosen: Design) -> Text {
+  claim result.starts_with("{first_line(seed, goal, chosen.index)}\n")
+
   Findings { total, cruellest, fewest, layout } = findings_for(chosen)
   [
-    "Seed {seed}, {how_it_was_chosen(goal, chosen.index)}.\n",
+    "{first_line(seed, goal, chosen.index)}\n",
     "The board:\n{picture.of_board([])}",
     "The pieces, which may be turned and flipped:\n{picture.of_pieces(chosen.puzzle.pieces)}",
     "The 366 dates have {total.with_commas()} solutions in all.\n"
       + "The cruellest day is {cruellest}, with {fewest.with_noun("solution", "solutions")}:\n"
       + picture.of_board(layout),
   ].join("\n")
+}
+
+// Names the puzzle. `index` is how many of the seed's sets come before it.
+pub fn first_line(seed: u64, goal: Goal, index: Size) -> Text {
+  "Seed {seed}, {how_it_was_chosen(goal, index)}."
 }
 
 fn how_it_was_chosen(goal: Goal, index: Size) -> Text {

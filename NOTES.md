@@ -21,6 +21,7 @@
 10. With `--kindest N`, none of the seed's first N sets is kinder than the one that I get. A set is
     kinder if its cruellest day has more solutions, or as many and its 366 dates have more in all.
     Of equally kind sets, I get the one with the lowest number.
+11. Help always names the puzzle that it's really for, in the report's own words.
 
 ## Other rules
 - Pieces may be turned and flipped, so both faces of the wood get used.

@@ -63,6 +63,10 @@ the answer may be for other pieces.
 
     tmp/calendar-puzzle --seed 7 --kindest 10 --date 03-05 --hint 2
 
+Help begins with the first line of the report for the same seed and N, and an answer book has it once,
+at the top. **Compare that line with your report's.** If they differ, the help may not be for the
+pieces that you sawed.
+
 `--kindest 1000` takes under 2 s and 7 MB on four cores, or 5 s on one thread. Help takes as long,
 since it picks the set again.
 
@@ -80,6 +84,7 @@ square. Spaces, carriage returns and blank lines are ignored. A piece may cover 
 
 Then `tmp/calendar-puzzle --seed 7 --date 03-01 --placed board.txt --hint 1` prints:
 
+    Seed 7, after rejecting 1 set that missed a date.
     March 1 has 11 solutions.
     Take off: a, g.
     Ways to finish: 11.
@@ -150,6 +155,7 @@ The command
 - It chooses the set by the seed, and the `--tries` or `--kindest`, that you gave.
 - Then it prints that set's report or, with `--date`, help for that set. Help with a single date is for
   the date, the board and the hint that you gave.
+- **Help begins with the same line as that set's report.** The words of that line are only tested.
 - If it gives up, it prints nothing and exits with 1. If it refuses your board, it prints nothing and
   exits with 2.
 
@@ -187,7 +193,7 @@ If one of these fails, the command panics before it prints a puzzle.
   is the report's for the cruellest day.
 - Reading dates and boards, refusing a letter that isn't its piece, and the messages for mistakes.
 - The report's first line, with the kindest set's number, and how a bad `--kindest` is refused.
-- That `--date all` prints just what the 366 dates do (test/book.sh).
+- That `--date all` prints the first line once, and then just what the 366 dates do (test/book.sh).
 - That the seeds from 0 to 199 print just what they did before the program was tuned (test/hunt.sh).
 - That the pieces have four to six squares, hold together and are all different.
 - That the pieces are drawn as they are, and what's printed is what was counted. test/recount.py

@@ -90,10 +90,12 @@ fn main() -> u8 {
     on_board is none or any placed.parse(_) returned layout { on_board == layout }
   }
 
-  // It prints nothing but one of those.
+  // It prints nothing but a report, or a report's first line and then an answer.
   claim before Console.print(printed) {
     (any report.of(_, _, _) returned text { printed == text.trim_end() })
-      or any answer.of(_, _, _, _) returned text { printed == text.trim_end() }
+      or any report.first_line(_, _, _) returned line {
+        any answer.of(_, _, _, _) returned help { printed == "{line}\n{help}".trim_end() }
+      }
   }
 
   // Whatever it prints begins by naming the survivor, in the words of its report.
@@ -131,7 +133,8 @@ fn main() -> u8 {
   }
 
   text = if options.date is some(dates) {
-    answer.of(chosen.puzzle, dates, on_board, options.hint else max_pieces)
+    help = answer.of(chosen.puzzle, dates, on_board, options.hint else max_pieces)
+    "{report.first_line(seed, goal, chosen.index)}\n{help}"
   } else {
     report.of(seed, goal, chosen)
   }

@@ -2,6 +2,7 @@
 import server/scenarios { CommandResult, run_command, write_file }
 
 const seed_7: [u8] = embed "../test/seed-7.txt"
+const seed_7_line = "Seed 7, after rejecting 1 set that missed a date."
 
 fn with_tool(scene: fn()) { scenarios.run(main, autostart: false, scene) }
 
@@ -39,6 +40,7 @@ fn printed(lines: Str) -> CommandResult { CommandResult { stdout: "{lines}\n" } 
 test "it solves the date that's asked for" with scenarios {
   set_time_limit(120s)
   expected = """
+    Seed 0, after rejecting 4 sets that missed a date.
     August 1 has 4 solutions.
     ┌───────────┬───────────┐
     │ h   h   h │ c   c   c │
@@ -65,7 +67,8 @@ test "the cruellest day gets the report's solution" with scenarios {
   set_time_limit(120s)
   drawing = seed_7.utf8_lossy().lines().last_items(15).join("\n")
   with_tool(() => {
-    expect run_command("--seed 7 --date 10-06") == printed("October 6 has 1 solution.\n{drawing}")
+    expect run_command("--seed 7 --date 10-06")
+      == printed("{seed_7_line}\nOctober 6 has 1 solution.\n{drawing}")
   })
 }
 
@@ -83,6 +86,7 @@ test "a date has to exist, and needs a seed" with scenarios {
 test "a hint draws only the first few pieces, and no board if there are none" with scenarios {
   set_time_limit(120s)
   expected = """
+    Seed 7, after rejecting 1 set that missed a date.
     October 6 has 1 solution.
     ┌───┬───┬───┬───┬───┬───┐
     │Jan│Feb│Mar│Apr│May│Jun│
@@ -102,7 +106,8 @@ test "a hint draws only the first few pieces, and no board if there are none" wi
     """
   with_tool(() => {
     expect run_command("--seed 7 --date 10-06 --hint 2 --threads 3") == printed(expected)
-    expect run_command("--seed 7 --date 10-06 --hint 0") == printed("October 6 has 1 solution.")
+    expect run_command("--seed 7 --date 10-06 --hint 0")
+      == printed("{seed_7_line}\nOctober 6 has 1 solution.")
   })
 }
 
@@ -127,6 +132,7 @@ test "pieces that can stay do, and a hint adds to them" with scenarios {
   set_time_limit(120s)
   marks = ". . a a a .\r\n. . a a a .\r\n\r\n. . . . . . .\r\n. . . . g g .\r\n. . . . g . .\r\n. . . . g g .\r\n. . ."
   expected = """
+    Seed 7, after rejecting 1 set that missed a date.
     February 29 has 26 solutions.
     Ways to finish: 1.
     ┌───┬───┬───────────┬───┐
@@ -154,6 +160,7 @@ test "most of yesterday's solution has to come off" with scenarios {
   set_time_limit(120s)
   marks = ".aabgg\ncaabbg\ncaabgg.\nccebffd\nhceefdd\nheeffdd\nhhh\n"
   expected = """
+    Seed 7, after rejecting 1 set that missed a date.
     January 8 has 52 solutions.
     Take off: a, b, c, e, f, g.
     Ways to finish: 2.
@@ -182,6 +189,7 @@ test "pieces that come off are drawn where they belong" with scenarios {
   set_time_limit(120s)
   marks = "hhh...\nh....b\nh..bbbb\n.aaa.gg\n.aaa..g\ndd...gg\nddd\n"
   expected = """
+    Seed 7, after rejecting 1 set that missed a date.
     April 24 has 3 solutions.
     Take off: a, b, g.
     Ways to finish: 1.
@@ -213,9 +221,9 @@ test "an empty board has every way to finish, and a solved one has one" with sce
   drawing = seed_7.utf8_lossy().lines().last_items(15).join("\n")
   with_tool(() => {
     expect run_with_board(empty, "--date 01-08 --hint 0")
-      == printed("January 8 has 52 solutions.\nWays to finish: 52.")
+      == printed("{seed_7_line}\nJanuary 8 has 52 solutions.\nWays to finish: 52.")
     expect run_with_board(solved, "--date 10-06 --hint 0")
-      == printed("October 6 has 1 solution.\nWays to finish: 1.\n{drawing}")
+      == printed("{seed_7_line}\nOctober 6 has 1 solution.\nWays to finish: 1.\n{drawing}")
   })
 }
 
@@ -263,6 +271,7 @@ test "help is for the kindest set's pieces" with scenarios {
   set_time_limit(120s)
   marks = "aa.bbb\naaabbb\nfah.ccg\nffhcccg\nfehhddg\nfedddgg\neee\n"
   expected = """
+    Seed 7, set 3, the kindest of 10.
     March 5 has 69 solutions.
     Take off: b, c, h.
     Ways to finish: 1.
@@ -285,7 +294,7 @@ test "help is for the kindest set's pieces" with scenarios {
   with_tool(() => {
     expect run_with_board(marks, "--kindest 10 --date 03-05") == printed(expected)
     expect run_command("--seed 0 --kindest 21 --date 02-29 --hint 0")
-      == printed("February 29 has 553 solutions.")
+      == printed("Seed 0, set 6, the kindest of 21.\nFebruary 29 has 553 solutions.")
   })
 }
 

@@ -13,8 +13,9 @@ for threads in 1 3 16; do
   diff report again
 done
 
-# The answer book is for those pieces: it adds up to the report's total, and has its drawing.
+# The answer book is for those pieces: it has the report's first line, total and drawing.
 "$PROGRAM" --seed 7 --kindest 50 --date all --threads 3 > book
+test "$(head -n 1 book)" = "$(head -n 1 report)"
 total=$(tr -d , < book | awk '$3 == "has" { total += $4 } END { print total }')
 tr -d , < report | grep -qxF "The 366 dates have $total solutions in all."
 cruellest=$(sed -n 's/^The cruellest day is \(.*\), with \(.*\):$/\1 has \2./p' report)

@@ -1,3 +1,4 @@
+Seed 7, after rejecting 1 set that missed a date.
 January 1 has 110 solutions.
 January 2 has 78 solutions.
 January 3 has 22 solutions.

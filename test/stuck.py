@@ -64,7 +64,8 @@ def best_choice(solutions, laid):
 
 def check(seed, board_count):
     rng = random.Random(seed)
-    drawings = re.split(r"(?m)^(?:[A-Z].*\n)+", run("--seed", seed))[2:4]
+    report = run("--seed", seed)
+    drawings = re.split(r"(?m)^(?:[A-Z].*\n)+", report)[2:4]
     labels, pieces = map(read_drawing, drawings)
     board = set().union(*labels.values())
     ways = {name: placements(cells, board) for name, cells in pieces.items()}
@@ -76,7 +77,8 @@ def check(seed, board_count):
         write_board(board, laid)
         off, finishes = best_choice(solutions, laid)
         plural = "" if len(solutions) == 1 else "s"
-        words = f"{date:%B} {date.day} has {len(solutions):,} solution{plural}.\n"
+        words = report.splitlines(keepends=True)[0]
+        words += f"{date:%B} {date.day} has {len(solutions):,} solution{plural}.\n"
         words += f"Take off: {', '.join(off)}.\n" if off else ""
         words += f"Ways to finish: {len(finishes):,}.\n"
 

@@ -336,3 +336,26 @@ test "help says which puzzle it's for, so a forgotten N shows" with scenarios {
       == printed("Seed 7, set 3, the kindest of 10.\nMarch 5 has 69 solutions.")
   })
 }
+
+const example_board =
+  ". . a a a .\n. . a a a .\n. . . . . . .\n. . . . g g .\n. . . . g . .\n. . . . g g .\n. . .\n"
+
+test "a board with a byte-order mark or tabs gets the plain file's answer" with scenarios {
+  set_time_limit(120s)
+  with_tabs = example_board.replace(" ", "\t").replace("\n", "\r\n")
+  marks = each("\u{feff}{example_board}", "{example_board}\t\n", "\u{feff}{with_tabs}\t\n")
+  with_tool(() => {
+    expect run_with_board(marks, "--date 03-01 --hint 0")
+      == printed("{seed_7_line}\nMarch 1 has 11 solutions.\nTake off: a, g.\nWays to finish: 11.")
+  })
+}
+
+test "a wrong mark is refused as one on any line, with a warning if it may not show"
+    with scenarios {
+  message = "line 8 has a mark that isn't a dot or a letter from a to h"
+  with_tool(() => {
+    expect run_with_board("{example_board}\u{a0}\n", "--date 03-01")
+      == board_refused("{message}, and it may be invisible")
+    expect run_with_board("{example_board}x\n", "--date 03-01") == board_refused(message)
+  })
+}

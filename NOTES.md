@@ -22,6 +22,8 @@
     kinder if its cruellest day has more solutions, or as many and its 366 dates have more in all.
     Of equally kind sets, I get the one with the lowest number.
 11. Help always names the puzzle that it's really for, in the report's own words.
+12. Spaces, tabs, carriage returns, blank lines and a leading byte-order mark never change a board's
+    answer.
 
 ## Other rules
 - Pieces may be turned and flipped, so both faces of the wood get used.
@@ -37,8 +39,9 @@
 - In the report's first line, set 1,000 is written with a comma, as N is.
 - Which solution is drawn depends only on the puzzle, the date and the staying pieces. For the
   cruellest day with no staying piece, it's the report's.
-- In a `--placed` file, a tab, a capital letter or a byte-order mark is a wrong mark. A line with
-  only spaces and carriage returns is blank.
+- In a `--placed` file, a capital letter is a wrong mark. A line with only spaces, tabs and carriage
+  returns is blank, and counts when a mistake's line is numbered.
+- A leading byte-order mark isn't part of line 1, so it never brings on `may be invisible`.
 - The file's rows are checked from the top, so a wrong row is named even if there aren't seven.
 - A file that can't be read or has wrong rows exits with 2 even if `--tries` or `--kindest` would
   run out of sets. A letter can only be checked once there's a puzzle, so there running out comes

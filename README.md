@@ -72,7 +72,10 @@ since it picks the set again.
 
 ## When you're stuck
 Write the board's seven rows in a file, with each piece's letter from the report, and a dot for a bare
-square. Spaces, carriage returns and blank lines are ignored. A piece may cover the date.
+square. A piece may cover the date. Spaces, tabs, carriage returns and blank lines are ignored, and so
+is a UTF-8 byte-order mark at the very start. Any other mark is refused by its line, even after the
+seventh row. If that line has something that isn't visible ASCII, such as a no-break space, the message
+adds that the mark `may be invisible`.
 
     . . a a a .
     . . a a a .
@@ -192,6 +195,7 @@ If one of these fails, the command panics before it prints a puzzle.
 - That the solution which help draws depends only on the puzzle, the date and the staying pieces, and
   is the report's for the cruellest day.
 - Reading dates and boards, refusing a letter that isn't its piece, and the messages for mistakes.
+  That what's ignored in a board's file never changes the answer is tried on generated boards.
 - The report's first line, with the kindest set's number, and how a bad `--kindest` is refused.
 - That `--date all` prints the first line once, and then just what the 366 dates do (test/book.sh).
 - That the seeds from 0 to 199 print just what they did before the program was tuned (test/hunt.sh).

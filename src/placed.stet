@@ -5,12 +5,13 @@ import ./painting { Layout }
 import ./picture
 
 const row_sizes = [6, 6, 7, 7, 7, 7, 3]
+const byte_order_mark = "\u{feff}"
 
 // Lines are numbered from 1, and blank ones count.
 pub type Mistake =
   | too_few_rows(found: Int)
   | extra_row(line: Int)
-  | wrong_mark(line: Int)
+  | wrong_mark(line: Int, may_be_invisible: Bool)
   | wrong_length(line: Int, expected: Int)
   | wrong_shape(piece: Int)
 
@@ -19,7 +20,10 @@ Mistake is Shown {
     match self {
       :too_few_rows(found) => "the board has seven rows, but the file has {found}"
       :extra_row(line) => "the board has seven rows, but line {line} is an eighth"
-      :wrong_mark(line) => "line {line} has a mark that isn't a dot or a letter from a to h"
+      :wrong_mark(line, may_be_invisible) => {
+        warning = if may_be_invisible { ", and it may be invisible" } else { "" }
+        "line {line} has a mark that isn't a dot or a letter from a to h{warning}"
+      }
       :wrong_length(line, expected) => "line {line} should have {expected} marks"
       :wrong_shape(piece) =>
         "the squares marked {picture.letter(piece)} don't form piece {picture.letter(piece)}"
@@ -30,13 +34,16 @@ Mistake is Shown {
 // Returns the squares that each letter marks, whatever their shape.
 pub fn parse(contents: [u8]) -> Layout {
   var layout = List.filled(max_pieces, Squares(0)), line = 0, row = 0, square = 0
-  for written in contents.split('\n') {
+  for written in (contents.strip_prefix(byte_order_mark) else contents).split('\n') {
     line += 1
-    marks = written.filter(mark => mark != ' ' and mark != '\r')
+    marks = written.filter(mark => mark is not ' ' | '\t' | '\r')
     if marks.is_empty() { continue }
 
+    if not marks.all(mark => mark is '.' | 'a'..='h') {
+      fail Mistake.wrong_mark(line, may_be_invisible: marks.any(mark => mark is not '!'..='~'))
+    }
+
     expected = row_sizes.get(row) else fail Mistake.extra_row(line)
-    if not marks.all(mark => mark is '.' | 'a'..='h') { fail Mistake.wrong_mark(line) }
     if marks.size != expected { fail Mistake.wrong_length(line, expected) }
 
     for mark in marks {

@@ -30,14 +30,14 @@ test "the first wrong row is named by its line, with blank lines counted" {
   )
   expect parse(empty_board.trim_suffix(".\n")) fails :wrong_length(7, 3)
 
-  mark = each("i", "`", "A", "\t", "é", "#")
+  mark = each("i", "`", "A", "é", "#")
   expect parse(
     " \r\n......\n.....{mark}\n......\n.......\n.......\n.......\n..."
-  ) fails :wrong_mark(3)
+  ) fails :wrong_mark(3, _)
 }
 
 test "bytes that aren't text are wrong marks" {
-  expect parse(concat([[u8(0xff)], empty_board[1..]])) fails :wrong_mark(1)
+  expect parse(concat([[u8(0xff)], empty_board[1..]])) fails :wrong_mark(1, true)
 }
 
 test "a letter has to form its own piece, turned or flipped, or else not appear" {

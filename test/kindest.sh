@@ -4,7 +4,11 @@ set -eu
 
 # The most sets.
 "$PROGRAM" --seed 7 --kindest 1000 > out
-head -n 1 out | grep -qxF 'Seed 7, set 566, the kindest of 1,000.'
+head -n 1 out | grep -qxF 'Seed 7, set 566, the kindest of 1000.'
+
+# Its help has the same line, and a count of solutions keeps its comma.
+"$PROGRAM" --seed 7 --kindest 1000 --date 01-29 --hint 0 > out
+printf 'Seed 7, set 566, the kindest of 1000.\nJanuary 29 has 1,187 solutions.\n' | diff - out
 
 # The pieces are the same on any number of threads.
 "$PROGRAM" --seed 7 --kindest 50 > report

@@ -359,3 +359,10 @@ test "a wrong mark is refused as one on any line, with a warning if it may not s
     expect run_with_board("{example_board}x\n", "--date 03-01") == board_refused(message)
   })
 }
+
+test "an option takes no comma" with scenarios {
+  with_tool(() => {
+    expect run_command("--seed 7 --kindest 1,000") == refused("--kindest has to be an integer")
+    expect run_command("--seed 1,000") == refused("--seed has to be an integer")
+  })
+}

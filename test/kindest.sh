@@ -30,8 +30,9 @@ tail -n 15 report | diff - drawing
 "$PROGRAM" --seed 7 --kindest 2 > out
 sed '1s/.*/Seed 7, set 2, the kindest of 2./' "$(dirname "$0")/seed-7.txt" | diff - out
 
-# Without a seed, the one that it prints gives the same set again. Of 100 sets, some twenty work.
+# Without a seed, the seed and N that it prints give the same set again. Of 100 sets, some twenty work.
 "$PROGRAM" --kindest 100 > first
 seed=$(sed -n 's/^Seed \([0-9]*\),.*/\1/p' first)
-"$PROGRAM" --seed "$seed" --kindest 100 > again
+n=$(sed -n '1s/.* the kindest of \(.*\)\.$/\1/p' first)
+"$PROGRAM" --seed "$seed" --kindest "$n" > again
 diff first again

@@ -24,6 +24,7 @@
 11. Help always names the puzzle that it's really for, in the report's own words.
 12. Spaces, tabs, carriage returns, blank lines and a leading byte-order mark never change a board's
     answer.
+13. The seed and N, typed back just as they're printed, give me the same puzzle.
 
 ## Other rules
 - Pieces may be turned and flipped, so both faces of the wood get used.
@@ -36,7 +37,6 @@
   turned or flipped.
 - `--tries` only says when to give up. A seed's puzzle is the same for any number that reaches it.
 - `--kindest` with `--tries` is refused under `--kindest`'s name, even if a value is wrong too.
-- In the report's first line, set 1,000 is written with a comma, as N is.
 - Which solution is drawn depends only on the puzzle, the date and the staying pieces. For the
   cruellest day with no staying piece, it's the report's.
 - In a `--placed` file, a capital letter is a wrong mark. A line with only spaces, tabs and carriage

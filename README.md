@@ -58,8 +58,8 @@ sets are numbered from 1, and those that miss a date are among the N, though the
 
     Seed 7, set 3, the kindest of 10.
 
-**Write down N along with the seed, since you'll need both to get help.** With another N, or none,
-the answer may be for other pieces.
+**Write down N along with the seed, since you'll need both to get help.** Type them just as they're
+printed, with no commas. With another N, or none, the answer may be for other pieces.
 
     tmp/calendar-puzzle --seed 7 --kindest 10 --date 03-05 --hint 2
 
@@ -197,6 +197,7 @@ If one of these fails, the command panics before it prints a puzzle.
 - Reading dates and boards, refusing a letter that isn't its piece, and the messages for mistakes.
   That what's ignored in a board's file never changes the answer is tried on generated boards.
 - The report's first line, with the kindest set's number, and how a bad `--kindest` is refused.
+- That the seed and N can be typed back as they're printed. That's tried with every N.
 - That `--date all` prints the first line once, and then just what the 366 dates do (test/book.sh).
 - That the seeds from 0 to 199 print just what they did before the program was tuned (test/hunt.sh).
 - That the pieces have four to six squares, hold together and are all different.

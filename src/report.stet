@@ -32,7 +32,7 @@ pub fn first_line(seed: u64, goal: Goal, index: Size) -> Text {
 fn how_it_was_chosen(goal: Goal, index: Size) -> Text {
   match goal {
     :first_of(_) => "after rejecting {index.with_noun("set", "sets")} that missed a date"
-    :kindest_of(sets) => "set {(index + 1).with_commas()}, the kindest of {sets.with_commas()}"
+    :kindest_of(sets) => "set {index + 1}, the kindest of {sets}"
   }
 }
 

@@ -366,3 +366,19 @@ test "an option takes no comma" with scenarios {
     expect run_command("--seed 1,000") == refused("--seed has to be an integer")
   })
 }
+
+test "a board's file may have 4,096 bytes and no more, ignored ones included" with scenarios {
+  set_time_limit(120s)
+  empty = "......\n......\n.......\n.......\n.......\n.......\n...\n"
+  longest = "{empty.pad_end(4095)}\n"
+  too_large = board_refused("\"board.txt\": it's too large")
+  with_tool(() => {
+    expect run_with_board(longest, "--date 02-29 --hint 0")
+      == printed("{seed_7_line}\nFebruary 29 has 26 solutions.\nWays to finish: 26.")
+    expect run_with_board("{empty.pad_end(4096)}\n", "--date 02-29 --hint 0") == too_large
+    expect run_with_board("\u{feff}{empty.pad_end(4094)}", "--date 02-29") == too_large
+
+    // That comes before a wrong row, and before running out of sets.
+    expect run_with_board("x{longest}", "--date 02-29 --tries 1") == too_large
+  })
+}

@@ -60,6 +60,11 @@ fn main() -> u8 {
     }
   }
 
+  // It reads at most one file, and gives up on one of more than 4,096 bytes.
+  claim never uses files except [io.read]
+  claim io.read.calls.size <= 1
+  claim before io.read(_, max_bytes) { max_bytes == 4096 }
+
   // A report is the survivor's, under the seed and the goal that gave it, and only with no date.
   claim before report.of(seed, goal, reported) {
     any design.choose(tried, sought, _) returned found {

@@ -23,7 +23,7 @@
     Of equally kind sets, I get the one with the lowest number.
 11. Help always names the puzzle that it's really for, in the report's own words.
 12. Spaces, tabs, carriage returns, blank lines and a leading byte-order mark never change a board's
-    answer.
+    answer, within the file's limit of 4,096 bytes.
 13. The seed and N, typed back just as they're printed, give me the same puzzle.
 
 ## Other rules
@@ -43,8 +43,8 @@
   returns is blank, and counts when a mistake's line is numbered.
 - A leading byte-order mark isn't part of line 1, so it never brings on `may be invisible`.
 - The file's rows are checked from the top, so a wrong row is named even if there aren't seven.
-- A file that can't be read or has wrong rows exits with 2 even if `--tries` or `--kindest` would
-  run out of sets. A letter can only be checked once there's a puzzle, so there running out comes
-  first.
+- A file that can't be read, is too large or has wrong rows exits with 2 even if `--tries` or
+  `--kindest` would run out of sets. A letter can only be checked once there's a puzzle, so there
+  running out comes first.
 - A failure prints nothing on standard output, unless it's the printing that fails partway, as on a
   full disk.

@@ -38,13 +38,14 @@ hints, and help when you're stuck.
 | `--threads N` | From 1 to 256, and one for each core by default. It never changes the output. |
 | `--date MM-DD` | In place of the report, count that date's solutions and draw one. It needs `--seed`. |
 | `--date all` | An answer book: the same for each of the 366 dates, in order. |
-| `--placed FILE` | What's on the board now. It needs a single `--date`. |
+| `--placed FILE` | What's on the board now, in at most 4,096 bytes. It needs a single `--date`. |
 | `--hint N` | From 0 to 8. Draw only the staying pieces and the first N others by letter. It needs `--date`. |
 
-It exits with 1 if every set missed a date, with 2 for a bad option or a bad `--placed` file, and with
-101 if it panics or can't write its output. On four cores, the seeds from 0 to 199 take about 3.3 s in
-all. Of those, seed 11 has the most solutions, 231,259, and takes 0.04 s and 3.7 MB. Its answer book
-takes 0.4 s, or 1.1 s on one thread.
+It exits with 1 if every set missed a date, with 2 for a bad option or a bad `--placed` file, with 101
+if it panics or can't write its output, and with 102 if it runs out of memory.
+
+On four cores, the seeds from 0 to 199 take about 3.3 s in all. Of those, seed 11 has the most
+solutions, 231,259, and takes 0.04 s and 3.7 MB. Its answer book takes 0.4 s, or 1.1 s on one thread.
 
 ## A kinder set
 The first set that works is often hard: seed 7's has a day with one solution. `--kindest N` looks at
@@ -111,6 +112,10 @@ Then `tmp/calendar-puzzle --seed 7 --date 03-01 --placed board.txt --hint 1` pri
 small choices, it takes the one that leaves the most ways to finish, and then the first alphabetically.
 With `--hint 0` and no staying piece, no board is drawn.
 
+A board's file may have at most 4,096 bytes, ignored ones included. A longer one is refused at once as
+`too large`, before its rows are checked. The board may come through a pipe, as with
+`--placed /dev/stdin`.
+
 ## How it works
 | File in src/ | What it has |
 |-|-|
@@ -161,6 +166,7 @@ The command
 - **Help begins with the same line as that set's report.** The words of that line are only tested.
 - If it gives up, it prints nothing and exits with 1. If it refuses your board, it prints nothing and
   exits with 2.
+- It reads at most one file, and tells Stet's reader to refuse one of more than 4,096 bytes.
 
 ### Where the proofs stop
 - They're about runs that finish. None says that the program never panics, or that it ends.
@@ -196,6 +202,7 @@ If one of these fails, the command panics before it prints a puzzle.
   is the report's for the cruellest day.
 - Reading dates and boards, refusing a letter that isn't its piece, and the messages for mistakes.
   That what's ignored in a board's file never changes the answer is tried on generated boards.
+- That a longer file really is refused at once, and that a pipe works (test/pipes.py).
 - The report's first line, with the kindest set's number, and how a bad `--kindest` is refused.
 - That the seed and N can be typed back as they're printed. That's tried with every N.
 - That `--date all` prints the first line once, and then just what the 366 dates do (test/book.sh).

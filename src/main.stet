@@ -123,7 +123,8 @@ fn main() -> u8 {
   options = cli.read<Options>("calendar-puzzle") catch e { return refuse_options(e) }
   var on_board: Layout? = none
   if options.placed is some(file) {
-    on_board = placed.parse(io.read(file.path())) catch e { return refuse_board("{e}") }
+    contents = io.read(file.path(), placed.max_file_bytes) catch e { return refuse_board("{e}") }
+    on_board = placed.parse(contents) catch e { return refuse_board("{e}") }
   }
 
   seed = options.seed else u64(Random.below(1_000_000_000))  // This is short enough to write down.

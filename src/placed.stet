@@ -4,6 +4,8 @@ import ./columns { max_pieces }
 import ./painting { Layout }
 import ./picture
 
+pub const max_file_bytes = 4096
+
 const row_sizes = [6, 6, 7, 7, 7, 7, 3]
 const byte_order_mark = "\u{feff}"
 

@@ -1,8 +1,7 @@
 # Notes
 
 ## Open questions
-- What should `--kindest N` do when all N sets miss a date? The ticket asks for the kindest of them,
-  but rules 1 and 6 forbid handing one over. So it says that they all missed one, and exits with 1.
+None.
 
 ## Rules that must always hold
 1. The pieces that I saw out can expose every date of the year, February 29 included.

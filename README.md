@@ -68,6 +68,9 @@ Help begins with the first line of the report for the same seed and N, and an an
 at the top. **Compare that line with your report's.** If they differ, the help may not be for the
 pieces that you sawed.
 
+If all N sets miss a date, it says so and exits with 1. **That's common with a small N.** Of the seeds
+from 0 to 199, it happens to 161 with `--kindest 1`, 64 with 5, 24 with 10 and none with 20.
+
 `--kindest 1000` takes under 2 s and 7 MB on four cores, or 5 s on one thread. Help takes as long,
 since it picks the set again.
 

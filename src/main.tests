@@ -307,6 +307,14 @@ test "no set is the kindest if they all miss a date" with scenarios {
   })
 }
 
+test "help has no first line to print if the only set misses a date" with scenarios {
+  message = "calendar-puzzle: with seed 7 and --kindest 1, every set missed a date\n"
+  with_tool(() => {
+    expect run_command("--seed 7 --kindest 1 --date 03-05")
+      == CommandResult { exit_code: 1, stderr: message }
+  })
+}
+
 test "--kindest has to be in range, and can't go with --tries" with scenarios {
   with_tool(() => {
     expect run_command("--seed 7 --kindest 0") == refused("--kindest must be 1 to 1000")

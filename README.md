@@ -205,7 +205,7 @@ If one of these fails, the command panics before it prints a puzzle.
   is the report's for the cruellest day.
 - Reading dates and boards, refusing a letter that isn't its piece, and the messages for mistakes.
   That what's ignored in a board's file never changes the answer is tried on generated boards.
-- That a longer file really is refused at once, and that a pipe works (test/pipes.py).
+- That a file of over 4,096 bytes really is refused at once, and that a pipe works (test/pipes.py).
 - The report's first line, with the kindest set's number, and how a bad `--kindest` is refused.
 - That the seed and N can be typed back as they're printed. That's tried with every N.
 - That `--date all` prints the first line once, and then just what the 366 dates do (test/book.sh).

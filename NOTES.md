@@ -1,29 +1,25 @@
 # Notes
 
-## Open questions
-None.
-
 ## Rules that must always hold
-1. The pieces that I saw out can expose every date of the year, February 29 included.
+1. The pieces that I'm given can expose every date of the year, February 29 included. If no set
+   does, the command says so and fails.
 2. Every count has each solution exactly once, so the totals match a plain search on one thread, and
    the dates add up to the report's total.
 3. No day has fewer solutions than the cruellest, and of the days that tie it's the earliest.
 4. A whole solution that's printed works: each piece is used once, none overlaps another or the edge,
    and only that day's month and number show.
-5. A seed gives me the same pieces, totals and cruellest day on any number of cores. So do a seed and
-   `--kindest N`, in the report and in help alike.
-6. If no set works, the command says so and fails. It never hands me a set that misses a date.
-7. A full count takes seconds: the inner search never allocates, and no core is left without work.
-8. Help never misleads me. The pieces drawn are all part of one real solution for that date, staying
-   pieces never move, and I'm never told to take off more than I must.
+5. The seed, and any N for `--kindest`, typed back just as they're printed, give me the same pieces,
+   totals and cruellest day on any number of cores, in the report and in help alike.
+6. A full count takes seconds: the inner search never allocates, and no core is left without work.
+7. With `--kindest N`, none of the seed's first N sets is kinder than the one that I get. A set is
+   kinder if its cruellest day has more solutions, or as many and its 366 dates have more in all.
+   Of equally kind sets, I get the one with the lowest number.
+8. Help never misleads me. It names the puzzle that it's really for, in the report's own words. The
+   pieces drawn are all part of one real solution for that date, staying pieces never move, and I'm
+   never told to take off more than I must.
 9. A bigger hint only adds pieces to a smaller one, on any number of cores.
-10. With `--kindest N`, none of the seed's first N sets is kinder than the one that I get. A set is
-    kinder if its cruellest day has more solutions, or as many and its 366 dates have more in all.
-    Of equally kind sets, I get the one with the lowest number.
-11. Help always names the puzzle that it's really for, in the report's own words.
-12. Spaces, tabs, carriage returns, blank lines and a leading byte-order mark never change a board's
+10. Spaces, tabs, carriage returns, blank lines and a leading byte-order mark never change a board's
     answer, within the file's limit of 4,096 bytes.
-13. The seed and N, typed back just as they're printed, give me the same puzzle.
 
 ## Other rules
 - Pieces may be turned and flipped, so both faces of the wood get used.

@@ -1,44 +1,65 @@
 // These tests run the real main on a simulated machine.
 import server/scenarios { CommandResult, run_command, write_file }
+import ./samples { empty_board }
 
 const seed_7: [u8] = embed "../test/seed-7.txt"
+const seed_7_of_10: [u8] = embed "../test/seed-7-kindest-10.txt"
+const seed_6_of_1: [u8] = embed "../test/seed-6-kindest-1.txt"
+const seed_9_of_18: [u8] = embed "../test/seed-9-kindest-18.txt"
+const seed_445_of_5: [u8] = embed "../test/seed-445-kindest-5.txt"  // Sets 3 and 5 tie.
+
 const seed_7_line = "Seed 7, after rejecting 1 set that missed a date."
+const seed_7_of_10_line = "Seed 7, set 3, the kindest of 10."
+
+// The solution for October 6, with which seed 7's report ends.
+const seed_7_drawing = seed_7.utf8_lossy().lines().last_items(15).join("\n")
+
+const example_board =
+  ". . a a a .\n. . a a a .\n. . . . . . .\n. . . . g g .\n. . . . g . .\n. . . . g g .\n. . .\n"
 
 fn with_tool(scene: fn()) { scenarios.run(main, autostart: false, scene) }
+
+fn run_with_board(marks: Str, options: Str) -> CommandResult {
+  write_file("board.txt", marks)
+  run_command("--seed 7 --placed board.txt {options}")
+}
+
+fn reported(file: [u8]) -> CommandResult { CommandResult { stdout: file.utf8_lossy() } }
+fn printed(lines: Str) -> CommandResult { CommandResult { stdout: "{lines}\n" } }
+
+fn gave_up(seed: u64, limit: Str) -> CommandResult {
+  message = "with seed {seed} and {limit}, every set missed a date"
+  CommandResult { exit_code: 1, stderr: "calendar-puzzle: {message}\n" }
+}
 
 fn refused(message: Str) -> CommandResult {
   CommandResult { exit_code: 2, stderr: "calendar-puzzle: {message} (see --help)\n" }
 }
 
+fn board_refused(message: Str) -> CommandResult {
+  CommandResult { exit_code: 2, stderr: "calendar-puzzle: --placed: {message}\n" }
+}
+
+// The report
+
 test "it prints the pieces and solves the cruellest day" with scenarios {
-  set_time_limit(120s)
   with_tool(() => {
-    expect run_command("--seed 7 --threads 3") == CommandResult { stdout: seed_7.utf8_lossy() }
+    expect run_command("--seed 7 --threads 3") == reported(seed_7)
   })
 }
 
-test "it admits failure, and prints no pieces" with scenarios {
-  message = "calendar-puzzle: with seed 7 and --tries 1, every set missed a date\n"
+test "it reports the kindest of the first sets" with scenarios {
   with_tool(() => {
-    expect run_command("--seed 7 --tries 1") == CommandResult { exit_code: 1, stderr: message }
-    expect run_command("--seed 7 --tries 1 --date 01-01")
-      == CommandResult { exit_code: 1, stderr: message }
+    expect run_command("--seed 7 --kindest 10") == reported(seed_7_of_10)
+    expect run_command("--seed 6 --kindest 1") == reported(seed_6_of_1)
+    expect run_command("--seed 9 --kindest 18 --threads 3") == reported(seed_9_of_18)
+    expect run_command("--seed 445 --kindest 5") == reported(seed_445_of_5)
   })
 }
 
-test "a number that's out of range is refused" with scenarios {
-  with_tool(() => {
-    expect run_command("--seed -1") == refused("--seed is out of range")
-    expect run_command("--tries 0") == refused("--tries must be at least 1")
-    expect run_command("--threads 0") == refused("--threads must be 1 to 256")
-    expect run_command("--threads 257") == refused("--threads must be 1 to 256")
-  })
-}
-
-fn printed(lines: Str) -> CommandResult { CommandResult { stdout: "{lines}\n" } }
+// Help with a date
 
 test "it solves the date that's asked for" with scenarios {
-  set_time_limit(120s)
   expected = """
     Seed 0, after rejecting 4 sets that missed a date.
     August 1 has 4 solutions.
@@ -64,29 +85,15 @@ test "it solves the date that's asked for" with scenarios {
 }
 
 test "the cruellest day gets the report's solution" with scenarios {
-  set_time_limit(120s)
-  drawing = seed_7.utf8_lossy().lines().last_items(15).join("\n")
   with_tool(() => {
     expect run_command("--seed 7 --date 10-06")
-      == printed("{seed_7_line}\nOctober 6 has 1 solution.\n{drawing}")
-  })
-}
-
-test "a date has to exist, and needs a seed" with scenarios {
-  with_tool(() => {
-    for date in ["02-30", "13-01", "2-03", "ALL"] {
-      expect run_command("--seed 7 --date {date}")
-        == refused("--date must be all, or a date that exists, written as MM-DD")
-    }
-
-    expect run_command("--date 01-01") == refused("--date needs --seed")
+      == printed("{seed_7_line}\nOctober 6 has 1 solution.\n{seed_7_drawing}")
   })
 }
 
 test "a hint draws only the first few pieces, and no board if there are none" with scenarios {
-  set_time_limit(120s)
   expected = """
-    Seed 7, after rejecting 1 set that missed a date.
+    {seed_7_line}
     October 6 has 1 solution.
     ┌───┬───┬───┬───┬───┬───┐
     │Jan│Feb│Mar│Apr│May│Jun│
@@ -111,28 +118,21 @@ test "a hint draws only the first few pieces, and no board if there are none" wi
   })
 }
 
-test "a hint has to be in range, and needs a date" with scenarios {
+test "help says which puzzle it's for, so a forgotten N shows" with scenarios {
   with_tool(() => {
-    expect run_command("--seed 7 --date 01-01 --hint 9") == refused("--hint must be 0 to 8")
-    expect run_command("--seed 7 --date 01-01 --hint -1") == refused("--hint must be 0 to 8")
-    expect run_command("--seed 7 --hint 8") == refused("--hint needs --date")
+    expect run_command("--seed 7 --date 03-05 --hint 0")
+      == printed("{seed_7_line}\nMarch 5 has 16 solutions.")
+    expect run_command("--seed 7 --kindest 10 --date 03-05 --hint 0 --threads 3")
+      == printed("{seed_7_of_10_line}\nMarch 5 has 69 solutions.")
   })
 }
 
-fn run_with_board(marks: Str, options: Str) -> CommandResult {
-  write_file("board.txt", marks)
-  run_command("--seed 7 --placed board.txt {options}")
-}
-
-fn board_refused(message: Str) -> CommandResult {
-  CommandResult { exit_code: 2, stderr: "calendar-puzzle: --placed: {message}\n" }
-}
+// Help with a board
 
 test "pieces that can stay do, and a hint adds to them" with scenarios {
-  set_time_limit(120s)
   marks = ". . a a a .\r\n. . a a a .\r\n\r\n. . . . . . .\r\n. . . . g g .\r\n. . . . g . .\r\n. . . . g g .\r\n. . ."
   expected = """
-    Seed 7, after rejecting 1 set that missed a date.
+    {seed_7_line}
     February 29 has 26 solutions.
     Ways to finish: 1.
     ┌───┬───┬───────────┬───┐
@@ -157,10 +157,9 @@ test "pieces that can stay do, and a hint adds to them" with scenarios {
 }
 
 test "most of yesterday's solution has to come off" with scenarios {
-  set_time_limit(120s)
   marks = ".aabgg\ncaabbg\ncaabgg.\nccebffd\nhceefdd\nheeffdd\nhhh\n"
   expected = """
-    Seed 7, after rejecting 1 set that missed a date.
+    {seed_7_line}
     January 8 has 52 solutions.
     Take off: a, b, c, e, f, g.
     Ways to finish: 2.
@@ -186,10 +185,9 @@ test "most of yesterday's solution has to come off" with scenarios {
 }
 
 test "pieces that come off are drawn where they belong" with scenarios {
-  set_time_limit(120s)
   marks = "hhh...\nh....b\nh..bbbb\n.aaa.gg\n.aaa..g\ndd...gg\nddd\n"
   expected = """
-    Seed 7, after rejecting 1 set that missed a date.
+    {seed_7_line}
     April 24 has 3 solutions.
     Take off: a, b, g.
     Ways to finish: 1.
@@ -215,63 +213,19 @@ test "pieces that come off are drawn where they belong" with scenarios {
 }
 
 test "an empty board has every way to finish, and a solved one has one" with scenarios {
-  set_time_limit(120s)
-  empty = "......\n......\n.......\n.......\n.......\n.......\n..."
   solved = "ggeddd\ngee.dd\nggeec.b\naaffcbb\naahfccb\naahffcb\nhhh"
-  drawing = seed_7.utf8_lossy().lines().last_items(15).join("\n")
   with_tool(() => {
-    expect run_with_board(empty, "--date 01-08 --hint 0")
+    expect run_with_board(empty_board.trim_end(), "--date 01-08 --hint 0")
       == printed("{seed_7_line}\nJanuary 8 has 52 solutions.\nWays to finish: 52.")
     expect run_with_board(solved, "--date 10-06 --hint 0")
-      == printed("{seed_7_line}\nOctober 6 has 1 solution.\nWays to finish: 1.\n{drawing}")
-  })
-}
-
-test "a board with a mistake is refused" with scenarios {
-  set_time_limit(120s)
-  with_tool(() => {
-    expect run_command("--seed 7 --date 01-07 --placed missing.txt")
-      == board_refused("\"missing.txt\": no such file or folder")
-    expect run_with_board("......\n", "--date 01-07")
-      == board_refused("the board has seven rows, but the file has 1")
-    expect run_with_board("......\n\n.....\n", "--date 01-07 --tries 1")
-      == board_refused("line 3 should have 6 marks")
-    expect run_with_board(
-      "......\n......\naaa....\naaa....\n.......\nccccc..\n...\n",
-      "--date 01-07",
-    ) == board_refused("the squares marked c don't form piece c")
-  })
-}
-
-test "a board needs one date" with scenarios {
-  with_tool(() => {
-    expect run_with_board("", "") == refused("--placed needs --date")
-    expect run_with_board("", "--date all") == refused("--placed can't be used with --date all")
-  })
-}
-
-const seed_7_of_10: [u8] = embed "../test/seed-7-kindest-10.txt"
-const seed_6_of_1: [u8] = embed "../test/seed-6-kindest-1.txt"
-const seed_9_of_18: [u8] = embed "../test/seed-9-kindest-18.txt"
-const seed_445_of_5: [u8] = embed "../test/seed-445-kindest-5.txt"  // Sets 3 and 5 tie.
-
-fn reported(file: [u8]) -> CommandResult { CommandResult { stdout: file.utf8_lossy() } }
-
-test "it reports the kindest of the first sets" with scenarios {
-  set_time_limit(120s)
-  with_tool(() => {
-    expect run_command("--seed 7 --kindest 10") == reported(seed_7_of_10)
-    expect run_command("--seed 6 --kindest 1") == reported(seed_6_of_1)
-    expect run_command("--seed 9 --kindest 18 --threads 3") == reported(seed_9_of_18)
-    expect run_command("--seed 445 --kindest 5") == reported(seed_445_of_5)
+      == printed("{seed_7_line}\nOctober 6 has 1 solution.\nWays to finish: 1.\n{seed_7_drawing}")
   })
 }
 
 test "help is for the kindest set's pieces" with scenarios {
-  set_time_limit(120s)
   marks = "aa.bbb\naaabbb\nfah.ccg\nffhcccg\nfehhddg\nfedddgg\neee\n"
   expected = """
-    Seed 7, set 3, the kindest of 10.
+    {seed_7_of_10_line}
     March 5 has 69 solutions.
     Take off: b, c, h.
     Ways to finish: 1.
@@ -298,20 +252,93 @@ test "help is for the kindest set's pieces" with scenarios {
   })
 }
 
-test "no set is the kindest if they all miss a date" with scenarios {
-  message = "calendar-puzzle: with seed 0 and --kindest 4, every set missed a date\n"
+// Reading a board's file
+
+test "a board with a byte-order mark or tabs gets the plain file's answer" with scenarios {
+  with_tabs = example_board.replace(" ", "\t").replace("\n", "\r\n")
+  marks = each("\u{feff}{example_board}", "{example_board}\t\n", "\u{feff}{with_tabs}\t\n")
   with_tool(() => {
-    expect run_command("--seed 0 --kindest 4") == CommandResult { exit_code: 1, stderr: message }
-    expect run_command("--seed 0 --kindest 4 --date 01-01")
-      == CommandResult { exit_code: 1, stderr: message }
+    expect run_with_board(marks, "--date 03-01 --hint 0")
+      == printed("{seed_7_line}\nMarch 1 has 11 solutions.\nTake off: a, g.\nWays to finish: 11.")
+  })
+}
+
+test "a board with a mistake is refused" with scenarios {
+  with_tool(() => {
+    expect run_command("--seed 7 --date 01-07 --placed missing.txt")
+      == board_refused("\"missing.txt\": no such file or folder")
+    expect run_with_board("......\n", "--date 01-07")
+      == board_refused("the board has seven rows, but the file has 1")
+    expect run_with_board("......\n\n.....\n", "--date 01-07 --tries 1")
+      == board_refused("line 3 should have 6 marks")
+    expect run_with_board(
+      "......\n......\naaa....\naaa....\n.......\nccccc..\n...\n",
+      "--date 01-07",
+    ) == board_refused("the squares marked c don't form piece c")
+  })
+}
+
+test "a wrong mark is refused as one on any line, with a warning if it may not show"
+    with scenarios {
+  message = "line 8 has a mark that isn't a dot or a letter from a to h"
+  with_tool(() => {
+    expect run_with_board("{example_board}\u{a0}\n", "--date 03-01")
+      == board_refused("{message}, and it may be invisible")
+    expect run_with_board("{example_board}x\n", "--date 03-01") == board_refused(message)
+  })
+}
+
+test "a board's file may have 4,096 bytes and no more, ignored ones included" with scenarios {
+  longest = "{empty_board.pad_end(4095)}\n"
+  too_large = board_refused("\"board.txt\": it's too large")
+  with_tool(() => {
+    expect run_with_board(longest, "--date 02-29 --hint 0")
+      == printed("{seed_7_line}\nFebruary 29 has 26 solutions.\nWays to finish: 26.")
+    expect run_with_board("{empty_board.pad_end(4096)}\n", "--date 02-29 --hint 0") == too_large
+    expect run_with_board("\u{feff}{empty_board.pad_end(4094)}", "--date 02-29") == too_large
+
+    // That comes before a wrong row, and before running out of sets.
+    expect run_with_board("x{longest}", "--date 02-29 --tries 1") == too_large
+  })
+}
+
+// Giving up
+
+test "it admits failure, and prints no pieces" with scenarios {
+  with_tool(() => {
+    expect run_command("--seed 7 --tries 1") == gave_up(7, "--tries 1")
+    expect run_command("--seed 7 --tries 1 --date 01-01") == gave_up(7, "--tries 1")
+  })
+}
+
+test "no set is the kindest if they all miss a date" with scenarios {
+  with_tool(() => {
+    expect run_command("--seed 0 --kindest 4") == gave_up(0, "--kindest 4")
+    expect run_command("--seed 0 --kindest 4 --date 01-01") == gave_up(0, "--kindest 4")
   })
 }
 
 test "help has no first line to print if the only set misses a date" with scenarios {
-  message = "calendar-puzzle: with seed 7 and --kindest 1, every set missed a date\n"
   with_tool(() => {
-    expect run_command("--seed 7 --kindest 1 --date 03-05")
-      == CommandResult { exit_code: 1, stderr: message }
+    expect run_command("--seed 7 --kindest 1 --date 03-05") == gave_up(7, "--kindest 1")
+  })
+}
+
+// Refusing options
+
+test "a number that's out of range is refused" with scenarios {
+  with_tool(() => {
+    expect run_command("--seed -1") == refused("--seed is out of range")
+    expect run_command("--tries 0") == refused("--tries must be at least 1")
+    expect run_command("--threads 0") == refused("--threads must be 1 to 256")
+    expect run_command("--threads 257") == refused("--threads must be 1 to 256")
+  })
+}
+
+test "an option takes no comma" with scenarios {
+  with_tool(() => {
+    expect run_command("--seed 7 --kindest 1,000") == refused("--kindest has to be an integer")
+    expect run_command("--seed 1,000") == refused("--seed has to be an integer")
   })
 }
 
@@ -335,58 +362,28 @@ test "--kindest with --tries is refused as such, whatever their values" with sce
   })
 }
 
-test "help says which puzzle it's for, so a forgotten N shows" with scenarios {
-  set_time_limit(120s)
+test "a date has to exist, and needs a seed" with scenarios {
   with_tool(() => {
-    expect run_command("--seed 7 --date 03-05 --hint 0")
-      == printed("Seed 7, after rejecting 1 set that missed a date.\nMarch 5 has 16 solutions.")
-    expect run_command("--seed 7 --kindest 10 --date 03-05 --hint 0 --threads 3")
-      == printed("Seed 7, set 3, the kindest of 10.\nMarch 5 has 69 solutions.")
+    for date in ["02-30", "13-01", "2-03", "ALL"] {
+      expect run_command("--seed 7 --date {date}")
+        == refused("--date must be all, or a date that exists, written as MM-DD")
+    }
+
+    expect run_command("--date 01-01") == refused("--date needs --seed")
   })
 }
 
-const example_board =
-  ". . a a a .\n. . a a a .\n. . . . . . .\n. . . . g g .\n. . . . g . .\n. . . . g g .\n. . .\n"
-
-test "a board with a byte-order mark or tabs gets the plain file's answer" with scenarios {
-  set_time_limit(120s)
-  with_tabs = example_board.replace(" ", "\t").replace("\n", "\r\n")
-  marks = each("\u{feff}{example_board}", "{example_board}\t\n", "\u{feff}{with_tabs}\t\n")
+test "a hint has to be in range, and needs a date" with scenarios {
   with_tool(() => {
-    expect run_with_board(marks, "--date 03-01 --hint 0")
-      == printed("{seed_7_line}\nMarch 1 has 11 solutions.\nTake off: a, g.\nWays to finish: 11.")
+    expect run_command("--seed 7 --date 01-01 --hint 9") == refused("--hint must be 0 to 8")
+    expect run_command("--seed 7 --date 01-01 --hint -1") == refused("--hint must be 0 to 8")
+    expect run_command("--seed 7 --hint 8") == refused("--hint needs --date")
   })
 }
 
-test "a wrong mark is refused as one on any line, with a warning if it may not show"
-    with scenarios {
-  message = "line 8 has a mark that isn't a dot or a letter from a to h"
+test "a board needs one date" with scenarios {
   with_tool(() => {
-    expect run_with_board("{example_board}\u{a0}\n", "--date 03-01")
-      == board_refused("{message}, and it may be invisible")
-    expect run_with_board("{example_board}x\n", "--date 03-01") == board_refused(message)
-  })
-}
-
-test "an option takes no comma" with scenarios {
-  with_tool(() => {
-    expect run_command("--seed 7 --kindest 1,000") == refused("--kindest has to be an integer")
-    expect run_command("--seed 1,000") == refused("--seed has to be an integer")
-  })
-}
-
-test "a board's file may have 4,096 bytes and no more, ignored ones included" with scenarios {
-  set_time_limit(120s)
-  empty = "......\n......\n.......\n.......\n.......\n.......\n...\n"
-  longest = "{empty.pad_end(4095)}\n"
-  too_large = board_refused("\"board.txt\": it's too large")
-  with_tool(() => {
-    expect run_with_board(longest, "--date 02-29 --hint 0")
-      == printed("{seed_7_line}\nFebruary 29 has 26 solutions.\nWays to finish: 26.")
-    expect run_with_board("{empty.pad_end(4096)}\n", "--date 02-29 --hint 0") == too_large
-    expect run_with_board("\u{feff}{empty.pad_end(4094)}", "--date 02-29") == too_large
-
-    // That comes before a wrong row, and before running out of sets.
-    expect run_with_board("x{longest}", "--date 02-29 --tries 1") == too_large
+    expect run_with_board("", "") == refused("--placed needs --date")
+    expect run_with_board("", "--date all") == refused("--placed can't be used with --date all")
   })
 }

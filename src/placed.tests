@@ -1,6 +1,4 @@
-import ./samples { drawn }
-
-const empty_board = "......\n......\n.......\n.......\n.......\n.......\n...\n"
+import ./samples { drawn, empty_board }
 
 test "each square's mark goes to its piece" {
   square = each(0..board.square_count)

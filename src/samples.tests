@@ -1,6 +1,9 @@
-// Pieces for the tests of other modules.
+// Pieces and a board for the tests of other modules.
 import ./board { Cell }
 import ./shape { Shape }
+
+// A file for --placed, with no piece on the board.
+pub const empty_board = "......\n......\n.......\n.......\n.......\n.......\n...\n"
 
 // Reads a drawing such as "##/#.", whose rows are divided by slashes.
 pub fn drawn(drawing: Str) -> Shape {

@@ -2,6 +2,8 @@
 import server/scenarios { CommandResult, run_command, write_file }
 import ./samples { empty_board }
 
+const usage: [u8] = embed "../test/help.txt"
+const seed_2: [u8] = embed "../test/seed-2.txt"  // Three dates tie for the fewest solutions.
 const seed_7: [u8] = embed "../test/seed-7.txt"
 const seed_7_of_10: [u8] = embed "../test/seed-7-kindest-10.txt"
 const seed_6_of_1: [u8] = embed "../test/seed-6-kindest-1.txt"
@@ -16,6 +18,9 @@ const seed_7_drawing = seed_7.utf8_lossy().lines().last_items(15).join("\n")
 
 const example_board =
   ". . a a a .\n. . a a a .\n. . . . . . .\n. . . . g g .\n. . . . g . .\n. . . . g g .\n. . .\n"
+
+// Its rows are right, but seed 7's piece c isn't a bar.
+const misshapen_board = "......\n......\naaa....\naaa....\n.......\nccccc..\n...\n"
 
 fn with_tool(scene: fn()) { scenarios.run(main, autostart: false, scene) }
 
@@ -45,6 +50,12 @@ fn board_refused(message: Str) -> CommandResult {
 test "it prints the pieces and solves the cruellest day" with scenarios {
   with_tool(() => {
     expect run_command("--seed 7 --threads 3") == reported(seed_7)
+  })
+}
+
+test "of the days that tie, the earliest is the cruellest" with scenarios {
+  with_tool(() => {
+    expect run_command("--seed 2 --threads 1") == reported(seed_2)
   })
 }
 
@@ -184,6 +195,34 @@ test "most of yesterday's solution has to come off" with scenarios {
   })
 }
 
+test "one piece can be all that's in the way" with scenarios {
+  marks = "......\n......\nhhh....\nh....gg\nh.....g\naaa..gg\naaa\n"
+  expected = """
+    {seed_7_line}
+    January 20 has 69 solutions.
+    Take off: a.
+    Ways to finish: 1.
+    ┌───┬───┬───┬───┬───┬───┐
+    │Jan│Feb│Mar│Apr│May│Jun│
+    ├───┼───┼───┼───┼───┼───┤
+    │Jul│Aug│Sep│Oct│Nov│Dec│
+    ├───┴───┴───┼───┼───┼───┼───┐
+    │ h   h   h │ 4 │ 5 │ 6 │ 7 │
+    │   ┌───┬───┼───┼───┼───┴───┤
+    │ h │ 9 │10 │11 │12 │ g   g │
+    │   ├───┼───┼───┼───┼───┐   │
+    │ h │16 │17 │18 │19 │20 │ g │
+    ├───┼───┼───┼───┼───┼───┘   │
+    │22 │23 │24 │25 │26 │ g   g │
+    ├───┼───┼───┼───┴───┴───────┘
+    │29 │30 │31 │
+    └───┴───┴───┘
+    """
+  with_tool(() => {
+    expect run_with_board(marks, "--date 01-20 --hint 0") == printed(expected)
+  })
+}
+
 test "pieces that come off are drawn where they belong" with scenarios {
   marks = "hhh...\nh....b\nh..bbbb\n.aaa.gg\n.aaa..g\ndd...gg\nddd\n"
   expected = """
@@ -271,10 +310,8 @@ test "a board with a mistake is refused" with scenarios {
       == board_refused("the board has seven rows, but the file has 1")
     expect run_with_board("......\n\n.....\n", "--date 01-07 --tries 1")
       == board_refused("line 3 should have 6 marks")
-    expect run_with_board(
-      "......\n......\naaa....\naaa....\n.......\nccccc..\n...\n",
-      "--date 01-07",
-    ) == board_refused("the squares marked c don't form piece c")
+    expect run_with_board(misshapen_board, "--date 01-07")
+      == board_refused("the squares marked c don't form piece c")
   })
 }
 
@@ -311,6 +348,22 @@ test "it admits failure, and prints no pieces" with scenarios {
   })
 }
 
+test "the largest seed needs just three tries" with scenarios {
+  seed = u64.max_value()
+  line = "Seed 18446744073709551615, after rejecting 2 sets that missed a date."
+  with_tool(() => {
+    expect run_command("--seed {seed} --tries 2") == gave_up(seed, "--tries 2")
+    expect run_command("--seed {seed} --tries 3 --date 12-31 --hint 0")
+      == printed("{line}\nDecember 31 has 48 solutions.")
+  })
+}
+
+test "it gives up before it can check a board's letters" with scenarios {
+  with_tool(() => {
+    expect run_with_board(misshapen_board, "--tries 1 --date 01-07") == gave_up(7, "--tries 1")
+  })
+}
+
 test "no set is the kindest if they all miss a date" with scenarios {
   with_tool(() => {
     expect run_command("--seed 0 --kindest 4") == gave_up(0, "--kindest 4")
@@ -324,7 +377,14 @@ test "help has no first line to print if the only set misses a date" with scenar
   })
 }
 
-// Refusing options
+// The options
+
+test "--help lists the options, even beside two that clash" with scenarios {
+  with_tool(() => {
+    expect run_command("--help") == reported(usage)
+    expect run_command("--kindest 10 --tries 5 --help") == reported(usage)
+  })
+}
 
 test "a number that's out of range is refused" with scenarios {
   with_tool(() => {
@@ -359,6 +419,8 @@ test "--kindest with --tries is refused as such, whatever their values" with sce
       expect run_command("--kindest 10 --tries {tries}") == clash
       expect run_command("--tries={tries} --kindest=0") == clash
     }
+
+    expect run_command("--seed 7 --tries 0 --kindest 10") == clash
   })
 }
 
@@ -384,6 +446,9 @@ test "a hint has to be in range, and needs a date" with scenarios {
 test "a board needs one date" with scenarios {
   with_tool(() => {
     expect run_with_board("", "") == refused("--placed needs --date")
-    expect run_with_board("", "--date all") == refused("--placed can't be used with --date all")
+    for marks in ["", empty_board] {
+      expect run_with_board(marks, "--date all")
+        == refused("--placed can't be used with --date all")
+    }
   })
 }

@@ -15,8 +15,9 @@ test "the fewest pieces come off, then those that leave the most ways, then the 
   expect to_take_off([[2, 1, 1, 2], [1, 2, 2, 1]]) == [0, 3]
 }
 
-// The ticket's rule, word for word. It tries taking off every set of the pieces on the board, and
-// returns the best, with its ways to finish.
+// Tries taking off every set of the pieces on the board, and returns the best, with its ways to
+// finish. The best is the smallest that leaves a way, then the one that leaves the most, and then
+// the first alphabetically.
 fn plain_advice(solutions: [Layout], placed: Layout) -> (List<Int>, Int) {
   on_board = [0, 1, 2, 3, 4, 5, 6, 7].filter(piece => placed[piece] != 0)
   var choices = List<(List<Int>, Int)>()

@@ -2,12 +2,7 @@ import random
 import ./invent
 import ./plain
 import ./samples
-import ./shape { Shape }
 import ./tally { Tally }
-
-fn plain_counts(pieces: [Shape]) -> List<Int> {
-  plain.solution_counts(pieces, calendar.dates().map(date => (date.month, date.day)))
-}
 
 fn counts_of(found: Tally) -> List<Int> {
   calendar.dates().map(date => Int(found.solutions_on(date)))
@@ -15,7 +10,7 @@ fn counts_of(found: Tally) -> List<Int> {
 
 test "every date's count is the plain search's, on any number of threads" {
   problem = Puzzle.new(samples.large_pieces())
-  expected = plain_counts(problem.pieces)
+  expected = plain.counts_for_the_year(problem.pieces)
   for threads in [1, 2, 3, 16] {
     expect counts_of(every_solution(problem, threads).tally) == expected
   }
@@ -26,7 +21,7 @@ test "invented pieces get the plain search's count too" (seed: u64, date: Date) 
   var rng = random.new(seed)
   pieces = invent.pieces(edit rng)
   found = every_solution(Puzzle.new(pieces), 2).tally
-  expect plain.solution_counts(pieces, [(date.month, date.day)]) == [found.solutions_on(date)]
+  expect found.solutions_on(date) == plain.count_for(pieces, date)
 }
 
 // Straight bars fit in few places, which keeps a run short enough to try many orders.
@@ -37,7 +32,7 @@ const tiny_room = Room { dead_ends: 7, entries: 7, solutions: 4 }
 // The whole test runs again for each order, so the build works out all that it can.
 const bars = Puzzle.new(bar_drawings.words().map(drawing => samples.drawn(drawing)))
 const bar_prefixes: List<Position> = bars.search.prefixes(bars.start(), 4)
-const bar_counts: List<Int> = plain_counts(bars.pieces)
+const bar_counts: List<Int> = plain.counts_for_the_year(bars.pieces)
 
 test "the counts are the same in whatever order the threads claim and hand in" {
   found = simulate(only: [], () => share_out(bars, bar_prefixes, 3, tiny_room)).tally

@@ -3,8 +3,7 @@ import ./samples
 import ./shape { Shape }
 
 fn dates_missed_by(pieces: [Shape]) -> Int {
-  counts = plain.solution_counts(pieces, calendar.dates().map(date => (date.month, date.day)))
-  counts.count(solutions => solutions == 0)
+  plain.counts_for_the_year(pieces).count(solutions => solutions == 0)
 }
 
 fn exposes_every_date(candidate: Puzzle) -> Bool {

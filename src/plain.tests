@@ -1,10 +1,20 @@
 // The plain single-threaded search that the totals have to match. It's written from the rules of
 // the puzzle, and uses only the cells of each piece: no links, markers, prefixes or threads, and
 // its own board and its own way to turn a piece.
+import ./calendar { Date }
 import ./shape { Shape }
 
 // The board, with m for a month and d for a day. Here a cell is bit 7 * row + column.
 const drawing = "mmmmmm mmmmmm ddddddddddddddddddddddddddddddd    "
+
+// Returns how many solutions each of the 366 dates has, in the calendar's order.
+pub fn counts_for_the_year(pieces: [Shape]) -> List<Int> {
+  solution_counts(pieces, calendar.dates().map(date => (date.month, date.day)))
+}
+
+pub fn count_for(pieces: [Shape], date: Date) -> Int {
+  solution_counts(pieces, [(date.month, date.day)])[0]
+}
 
 // Returns, for each month and day, how many ways the pieces can cover everything else.
 pub fn solution_counts(pieces: [Shape], dates: [(Int, Int)]) -> List<Int> {

@@ -9,8 +9,7 @@ test "the plain search agrees with the published counts for the classic puzzle" 
 
 test "a date is solved just if the plain search can solve it" {
   puzzle = Puzzle.new(samples.large_pieces())
-  counts =
-    plain.solution_counts(puzzle.pieces, calendar.dates().map(date => (date.month, date.day)))
+  counts = plain.counts_for_the_year(puzzle.pieces)
   expect counts.has(0) and counts.has(1)
   for index, date in calendar.dates() {
     expect (puzzle.solve(date) is not none) == (counts[index] > 0)
@@ -21,8 +20,7 @@ test "a date is solved just if the plain search can solve it" {
 test "a date's list has as many solutions as the plain search counts" (seed: u64, date: Date) {
   var rng = random.new(seed)
   puzzle = Puzzle.new(invent.pieces(edit rng))
-  expect [puzzle.every_solution(date).size]
-    == plain.solution_counts(puzzle.pieces, [(date.month, date.day)])
+  expect puzzle.every_solution(date).size == plain.count_for(puzzle.pieces, date)
 }
 
 fn Puzzle.solve_plainly(self, date: Date) -> Layout? {

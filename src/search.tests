@@ -126,12 +126,11 @@ fn Puzzle.expect_solutions(self, found: [Painting], date: Date, plain_count: Int
 test "a small memo loses nothing on the whole board, with both markers" {
   set_time_limit(120s)
   whole = Puzzle.new(samples.large_pieces())
-  dates = calendar.dates()
-  counts = plain.solution_counts(whole.pieces, dates.map(date => (date.month, date.day)))
+  counts = plain.counts_for_the_year(whole.pieces)
   for (dead_ends, entries, solutions) in [(1, 1, 1), (7, 500, 2), (500, 7, 16)] {
     var memo = Memo.new(memo.Room { dead_ends, entries, solutions }, whole.search.rows())
     found = whole.solutions_from(whole.start(), edit memo)
-    for index, date in dates { whole.expect_solutions(found, date, counts[index]) }
+    for index, date in calendar.dates() { whole.expect_solutions(found, date, counts[index]) }
   }
 }
 
@@ -141,6 +140,6 @@ test "a small memo loses nothing with invented pieces" (seed: u64, date: Date) {
   var rng = random.new(seed), memo = any_memo()
   whole = Puzzle.new(invent.pieces(edit rng))
   start = whole.start().after(columns.day_marker | board.only(board.day_square(date.day)))
-  plain_count = plain.solution_counts(whole.pieces, [(date.month, date.day)])[0]
+  plain_count = plain.count_for(whole.pieces, date)
   whole.expect_solutions(whole.solutions_from(start, edit memo), date, plain_count)
 }

@@ -191,7 +191,7 @@ If one of these fails, the command panics before it prints a puzzle.
 - Each piece's placements fit in its eight lanes of the lookahead, and in the links' bundles.
 
 ## What's only tested
-- That those checks pass. The threads are simulated in over a hundred orders, and test/run.sh runs
+- That those checks pass. The threads are simulated in over a hundred orders, and test/same-seed-same-report.sh runs
   up to 256 real ones.
 - That the solutions which are counted are all valid and all different. That's tried with tiny memos,
   on parts of the board and on the whole of it.
@@ -209,7 +209,7 @@ If one of these fails, the command panics before it prints a puzzle.
 - The report's first line, with the kindest set's number, and how a bad `--kindest` is refused.
 - That the seed and N can be typed back as they're printed. That's tried with every N.
 - That `--date all` prints the first line once, and then just what the 366 dates do (test/book.sh).
-- That the seeds from 0 to 199 print just what they did before the program was tuned (test/hunt.sh).
+- That the seeds from 0 to 199 print just what they did before the program was tuned (test/first-200-seeds-unchanged.sh).
 - That the pieces have four to six squares, hold together and are all different.
 - That the pieces are drawn as they are, and what's printed is what was counted. test/recount.py
   reads the drawings back, and works out the total and the cruellest day with a search of its own.

@@ -1,6 +1,8 @@
 #!/bin/sh
 # Has the built program, $PROGRAM, pick the kindest set, on real threads.
 set -eu
+here=$(dirname "$0")
+. "$here/helpers.sh"
 
 # The most sets.
 "$PROGRAM" --seed 7 --kindest 1000 > out
@@ -20,7 +22,7 @@ done
 # The answer book is for those pieces: it has the report's first line, total and drawing.
 "$PROGRAM" --seed 7 --kindest 50 --date all --threads 3 > book
 test "$(head -n 1 book)" = "$(head -n 1 report)"
-total=$(tr -d , < book | awk '$3 == "has" { total += $4 } END { print total }')
+total=$(book_total book)
 tr -d , < report | grep -qxF "The 366 dates have $total solutions in all."
 cruellest=$(sed -n 's/^The cruellest day is \(.*\), with \(.*\):$/\1 has \2./p' report)
 grep -xF -A 15 "$cruellest" book | tail -n 15 > drawing
@@ -28,7 +30,7 @@ tail -n 15 report | diff - drawing
 
 # Seed 7's second set is its first that works, so only the first line differs from the plain report.
 "$PROGRAM" --seed 7 --kindest 2 > out
-sed '1s/.*/Seed 7, set 2, the kindest of 2./' "$(dirname "$0")/seed-7.txt" | diff - out
+sed '1s/.*/Seed 7, set 2, the kindest of 2./' "$here/seed-7.txt" | diff - out
 
 # Without a seed, the seed and N that it prints give the same set again. Of 100 sets, some twenty work.
 "$PROGRAM" --kindest 100 > first

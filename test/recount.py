@@ -1,48 +1,14 @@
 #!/usr/bin/env python3
 """Reads what $PROGRAM prints, as a woodworker would, and checks all of it with a search of its own."""
-import datetime
 import functools
-import os
-import re
-import subprocess
 
-YEAR = [datetime.date(2028, 1, 1) + datetime.timedelta(days) for days in range(366)]
-
-
-def read_drawing(drawing):
-    """Returns the cells that have each label."""
-    cells = {}
-    for row, line in enumerate(drawing.splitlines()[1::2]):
-        for column in range(len(line) // 4):
-            label = line[4 * column + 1 : 4 * column + 4].strip()
-            if label:
-                cells.setdefault(label, set()).add((row, column))
-    return cells
-
-
-def placements(piece, board):
-    found = set()
-    for turn in range(8):
-        piece = [(x, y) if turn == 4 else (x, -y) for y, x in piece]
-        first_y, first_x = piece[0]
-        for row, column in board:
-            cells = frozenset((y - first_y + row, x - first_x + column) for y, x in piece)
-            if cells <= board:
-                found.add(cells)
-    return found
-
-
-def mask(cells):
-    return sum(1 << (7 * row + column) for row, column in cells)
+from helpers import YEAR, mask, read_report, run
 
 
 def check(seed, *options):
     """Returns how many dates have the fewest solutions."""
-    command = [os.environ["PROGRAM"], "--seed", str(seed), *options]
-    printed = subprocess.run(command, check=True, capture_output=True, encoding="utf-8").stdout
-    labels, pieces, solution = map(read_drawing, re.split(r"(?m)^(?:[A-Z].*\n)+", printed)[2:])
-    board = set().union(*labels.values())
-    ways = {name: placements(cells, board) for name, cells in pieces.items()}
+    printed = run("--seed", seed, *options)
+    board, labels, ways, solution = read_report(printed)
 
     # The moves are listed by the first cell that they cover.
     moves = {}
@@ -59,7 +25,7 @@ def check(seed, *options):
     def showing(date):
         return {label: labels[label] for label in (f"{date:%b}", str(date.day))}
 
-    unused = ((1 << len(pieces)) - 1) << 49
+    unused = ((1 << len(ways)) - 1) << 49
     counts = {date: count(unused | mask(board.difference(*showing(date).values()))) for date in YEAR}
     fewest, cruellest = min((solutions, date) for date, solutions in counts.items())
     assert fewest > 0
@@ -67,7 +33,7 @@ def check(seed, *options):
     assert f"The cruellest day is {cruellest:%B} {cruellest.day}, with {fewest} solution" in printed
 
     assert set().union(*solution.values()) == board
-    assert all(solution.pop(name) in ways[name] for name in pieces)
+    assert all(solution.pop(name) in ways[name] for name in ways)
     assert solution == showing(cruellest)
     return list(counts.values()).count(fewest)
 

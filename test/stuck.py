@@ -1,17 +1,9 @@
 #!/usr/bin/env python3
 """Asks $PROGRAM for help with random boards, and checks each answer with a search of its own."""
 import itertools
-import os
 import random
-import re
-import subprocess
 
-from recount import YEAR, mask, placements, read_drawing
-
-
-def run(*args):
-    command = [os.environ["PROGRAM"], *map(str, args)]
-    return subprocess.run(command, check=True, capture_output=True, encoding="utf-8").stdout
+from helpers import YEAR, mask, read_drawing, read_report, run
 
 
 def solutions_of(ways, cells):
@@ -65,10 +57,7 @@ def best_choice(solutions, laid):
 def check(seed, board_count):
     rng = random.Random(seed)
     report = run("--seed", seed)
-    drawings = re.split(r"(?m)^(?:[A-Z].*\n)+", report)[2:4]
-    labels, pieces = map(read_drawing, drawings)
-    board = set().union(*labels.values())
-    ways = {name: placements(cells, board) for name, cells in pieces.items()}
+    board, labels, ways, _ = read_report(report)
     date = rng.choice(YEAR)
     solutions = solutions_of(ways, board - labels[f"{date:%b}"] - labels[str(date.day)])
 
@@ -88,12 +77,12 @@ def check(seed, board_count):
             return read_drawing(printed[len(words) :])
 
         whole = drawn_with()
-        assert {name: whole[name] for name in pieces} in finishes
+        assert {name: whole[name] for name in ways} in finishes
 
         # A hint on any number of threads is part of that same solution.
         hint = rng.randint(0, 8)
         staying = sorted(laid.keys() - off)
-        shown = {name: whole[name] for name in staying + sorted(pieces.keys() - staying)[:hint]}
+        shown = {name: whole[name] for name in staying + sorted(ways.keys() - staying)[:hint]}
         covered = set().union(*shown.values())
         bare = {label: cells for label, cells in labels.items() if not cells & covered}
         expected = {**shown, **bare} if shown else {}

@@ -1,5 +1,5 @@
 #!/bin/sh
-# Runs the built program, $PROGRAM, on real threads. It starts in an empty folder.
+# Checks that the built program, $PROGRAM, gives a seed the same report every time, on real threads.
 set -eu
 here=$(dirname "$0")
 

@@ -1,10 +1,0 @@
-#!/bin/sh
-# A woodworker's hunt: runs the built program, $PROGRAM, on each of the seeds 0 to 199. The checksum
-# is of what the first version printed, before any tuning, so no seed's puzzle can change unnoticed.
-set -eu
-
-for seed in $(seq 0 199); do
-  "$PROGRAM" --seed "$seed"
-done > hunt
-
-test "$(cksum < hunt)" = "2572473188 661593"

@@ -27,7 +27,7 @@ const prefixes_per_thread = 64
 const memo_room = Room { dead_ends: 16_384, entries: 2048, solutions: 4096 }
 
 // All that the threads share.
-locked port Work = Ledger { claim_next, hand_in, total }
+locked port Work = Ledger { claim_next, hand_in, combined_share }
 
 type Ledger { prefix_count: Size, threads: ThreadCount, claimed: Size = 0, handed_in: Share }
 
@@ -66,9 +66,10 @@ fn Ledger.hand_in(edit self, part: Share) {
   @handed_in.add(part)
 }
 
-fn Ledger.total(self) -> Share { @handed_in }
+fn Ledger.combined_share(self) -> Share { @handed_in }
 
-pub fn every_solution(problem: Puzzle, threads: ThreadCount) -> Census {
+// Counts the solutions of all the dates at once.
+pub fn take_census(problem: Puzzle, threads: ThreadCount) -> Census {
   // Each date's count is the plain search's, whatever the number of threads and their order.
   claim every date: Date {
     result.tally.solutions_on(date) == model.solutions_on(problem.placements, date)
@@ -110,7 +111,7 @@ fn share_out(problem: Puzzle, prefixes: [Position], threads: ThreadCount, room: 
   nothing_yet = Share.empty(problem.placements)
   with Work = Ledger { prefix_count: prefixes.size, threads, handed_in: nothing_yet } {
     cores.each(threads, _ => Work.hand_in(own_share(problem, prefixes, room)))
-    Work.total().census_of(problem.placements, prefixes)
+    Work.combined_share().census_of(problem.placements, prefixes)
       else panic("each prefix is handed in exactly once")
   }
 }

@@ -12,7 +12,7 @@ test "every date's count is the plain search's, on any number of threads" {
   problem = Puzzle.new(samples.large_pieces())
   expected = plain.counts_for_the_year(problem.pieces)
   for threads in [1, 2, 3, 16] {
-    expect counts_of(every_solution(problem, threads).tally) == expected
+    expect counts_of(take_census(problem, threads).tally) == expected
   }
 }
 
@@ -20,7 +20,7 @@ test "invented pieces get the plain search's count too" (seed: u64, date: Date) 
   set_time_limit(120s)
   var rng = random.new(seed)
   pieces = invent.pieces(edit rng)
-  found = every_solution(Puzzle.new(pieces), 2).tally
+  found = take_census(Puzzle.new(pieces), 2).tally
   expect found.solutions_on(date) == plain.count_for(pieces, date)
 }
 
@@ -69,14 +69,14 @@ test "there are plenty of prefixes for the most threads" {
 
 test "the classic puzzle has its published 24,405 solutions, and October 6 has the fewest" {
   set_time_limit(120s)
-  found = every_solution(Puzzle.new(samples.classic_pieces()), 4).tally
+  found = take_census(Puzzle.new(samples.classic_pieces()), 4).tally
   expect found.total() == 24_405
   expect found.cruellest() == Date { month: 10, day: 6 }
   expect found.solutions_on(found.cruellest()) == 7
 }
 
 test "pieces that can't cover the board have no solutions" {
-  expect every_solution(Puzzle.new([samples.drawn("##")]), 2).tally.total() == 0
+  expect take_census(Puzzle.new([samples.drawn("##")]), 2).tally.total() == 0
 }
 
 // Counts the prefixes from `start` up to `end`, as one thread would if it claimed only those.

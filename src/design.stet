@@ -65,7 +65,7 @@ fn first_survivor(seed: u64, tries: Tries, threads: ThreadCount) -> Design? {
   claim every index in 0..(result?.index else tries) { is_hopeless(seed, index) }
 
   // Each count gets all of the threads.
-  claim before count.every_solution(_, given) { given == threads }
+  claim before count.take_census(_, given) { given == threads }
 
   var rng = random.new(seed)
   for rejected in 0..tries {
@@ -96,7 +96,7 @@ fn kindest(seed: u64, set_count: SetCount, threads: ThreadCount) -> Design? {
   }
 
   // Each count gets all of the threads.
-  claim before count.every_solution(_, given) { given == threads }
+  claim before count.take_census(_, given) { given == threads }
 
   var rng = random.new(seed), best: Design? = none
   for index in 0..set_count {
@@ -141,7 +141,7 @@ fn if_it_survives(take candidate: Puzzle, index: Size, threads: ThreadCount) -> 
   }
 
   if misses_an_awkward_date(candidate) { return none }
-  census = count.every_solution(candidate, threads)
+  census = count.take_census(candidate, threads)
   if shows_every_date(candidate, census) {
     Design { puzzle: candidate, census, index }
   } else {

@@ -7,7 +7,7 @@ fn dates_missed_by(pieces: [Shape]) -> Int {
 }
 
 fn exposes_every_date(candidate: Puzzle) -> Bool {
-  shows_every_date(candidate, count.every_solution(candidate, 2))
+  shows_every_date(candidate, count.take_census(candidate, 2))
 }
 
 test "the classic pieces pass, and pieces that expose only some dates don't" {

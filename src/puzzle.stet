@@ -44,7 +44,7 @@ pub fn Puzzle.solve(self, date: Date) -> Layout? {
   claim if result is some(layout) { is_solution(@placements, date, layout) }
   claim (result is none) == @misses(date)
 
-  layout = try preference.choose(@placements, @solutions(date, Int.max_value()))
+  layout = try preference.choose(@placements, @solutions_up_to(date, Int.max_value()))
   @check(date, layout)
   proof a_solution_is_counted(@placements, date, layout)
   layout
@@ -54,7 +54,7 @@ pub fn Puzzle.solve(self, date: Date) -> Layout? {
 pub fn Puzzle.every_solution(self, date: Date) -> List<Layout> {
   claim @has_solutions(date, result) and result.size == model.solutions_on(@placements, date)
 
-  found = @solutions(date, Int.max_value())
+  found = @solutions_up_to(date, Int.max_value())
   for done, layout in found {
     invariant every earlier in found[..done] { keeps_the_rules(@placements, date, earlier) }
 
@@ -81,10 +81,11 @@ pub fn Puzzle.check(self, date: Date, layout: [Squares]) {
 pub fn Puzzle.can_expose(self, date: Date) -> Bool {
   claim result or @misses(date)
 
-  not @solutions(date, 1).is_empty()
+  not @solutions_up_to(date, 1).is_empty()
 }
 
-fn Puzzle.solutions(self, date: Date, wanted: Int) -> List<Layout> {
+// Lists a date's solutions, but stops once it has as many as are wanted.
+fn Puzzle.solutions_up_to(self, date: Date, wanted: Int) -> List<Layout> {
   claim if result.is_empty() { @misses(date) }
   claim if result.size < wanted { result.size == model.solutions_on(@placements, date) }
 

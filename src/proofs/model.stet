@@ -21,6 +21,7 @@ proof fn first_covers_add_up(rows: [Row], open: Columns, count: Int) {
   if count > 0 { first_covers_add_up(rows, open, count - 1) }
 }
 
+// The search's base case: with nothing open there's just one ending, which leaves no more bare.
 pub proof fn a_full_board_is_one_ending(rows: [Row], bare: Squares) {
   claim endings(rows, 0, bare) == Int(bare == 0)
 }

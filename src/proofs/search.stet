@@ -207,6 +207,9 @@ proof fn a_full_board_adds_itself(before: [Painting], rows: [Row], here: Positio
 
   prove every bare: Squares {
     here.endings(rows, bare) == Int(here.painting.bare() == bare)
+  } by {
+    // The prover can see this for itself, but it's the reason that a full board counts just once.
+    model.a_full_board_is_one_ending(rows, bare ^ here.painting.bare())
   }
 }
 

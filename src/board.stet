@@ -28,6 +28,12 @@ pub const bit_count = 45
 pub const square_bits: List<Squares> =
   List.filled_by(square_count, square => bit_of(cell_of(square)))
 
+// How many squares each row has, from the top.
+pub const row_sizes: List<Int> = List
+  .filled_by(square_count, square => cell_of(square))
+  .chunks_by(cell => cell.row)
+  .map(row => row.size)
+
 pub const month_squares = range_of(0, first_day_square)
 pub const day_squares = range_of(first_day_square, square_count)
 pub const all_squares = month_squares | day_squares

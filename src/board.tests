@@ -14,6 +14,8 @@ test row_text {
   7  => "- - - - - - - - - -"
 }
 
+expect row_sizes == [6, 6, 7, 7, 7, 7, 3]
+
 test "each square is found at its own cell" {
   for square in 0..square_count { expect square_at(cell_of(square)) == square }
 }

@@ -1,5 +1,6 @@
 // Draws pieces and boards as text, with a line wherever the saw goes.
 import ./board { Cell, Square, Squares }
+import ./columns { max_pieces }
 import ./shape { Shape }
 
 // A square is four characters wide and two tall, which looks about square in a terminal.
@@ -7,6 +8,9 @@ const inside_width = 3
 
 // This many squares fit across 80 characters.
 const page_width = 19
+
+// The pieces' letters are small, so that the date stands out among them.
+const letters: List<u8> = List.filled_by(max_pieces, piece => u8('a') + u8(piece))
 
 // Neighboring tiles with different labels have a line between them.
 type Tiles = Map<Cell, Text>
@@ -39,8 +43,10 @@ fn seen_at(layout: [Squares], square: Square) -> Text {
   piece.map(index => letter(index)) else board.label(square)
 }
 
-// The letters are small, so that the date stands out among them.
-pub fn letter(piece: Int) -> Text { "{Char(u8('a') + u8(piece))}" }
+pub fn letter(piece: Int) -> Text { "{Char(letters[piece])}" }
+
+// Returns none if no piece has this letter.
+pub fn piece_lettered(mark: u8) -> Int? { letters.find(mark) }
 
 // Returns how many rows and columns it takes to hold the cells.
 fn extent(cells: [Cell]) -> Cell {

@@ -12,6 +12,10 @@ test "pieces are outlined and lettered" {
   ]
 }
 
+test "each piece is found by its letter" {
+  for piece in 0..max_pieces { expect piece_lettered(letter(piece)[0]) == piece }
+}
+
 test "a piece that would pass 80 characters goes on the next shelf" {
   bar = drawn("######")
   expect of_pieces([bar, bar, drawn("#####")]).lines().map(line => line.char_count())

@@ -6,7 +6,6 @@ import ./picture
 
 pub const max_file_bytes = 4096
 
-const row_sizes = [6, 6, 7, 7, 7, 7, 3]
 const byte_order_mark = "\u{feff}"
 
 // Lines are numbered from 1, and blank ones count.
@@ -24,7 +23,8 @@ Mistake is Shown {
       :extra_row(line) => "the board has seven rows, but line {line} is an eighth"
       :wrong_mark(line, may_be_invisible) => {
         warning = if may_be_invisible { ", and it may be invisible" } else { "" }
-        "line {line} has a mark that isn't a dot or a letter from a to h{warning}"
+        letters = "{picture.letter(0)} to {picture.letter(max_pieces - 1)}"
+        "line {line} has a mark that isn't a dot or a letter from {letters}{warning}"
       }
       :wrong_length(line, expected) => "line {line} should have {expected} marks"
       :wrong_shape(piece) =>
@@ -41,22 +41,22 @@ pub fn parse(contents: [u8]) -> Layout {
     marks = written.filter(mark => mark is not ' ' | '\t' | '\r')
     if marks.is_empty() { continue }
 
-    if not marks.all(mark => mark is '.' | 'a'..='h') {
+    if not marks.all(mark => mark == '.' or picture.piece_lettered(mark) is not none) {
       fail Mistake.wrong_mark(line, may_be_invisible: marks.any(mark => mark is not '!'..='~'))
     }
 
-    expected = row_sizes.get(row) else fail Mistake.extra_row(line)
+    expected = board.row_sizes.get(row) else fail Mistake.extra_row(line)
     if marks.size != expected { fail Mistake.wrong_length(line, expected) }
 
     for mark in marks {
-      if mark != '.' { layout[mark - 'a'] |= board.only(square) }
+      if picture.piece_lettered(mark) is some(piece) { layout[piece] |= board.only(square) }
       square += 1
     }
 
     row += 1
   }
 
-  if row < row_sizes.size { fail Mistake.too_few_rows(row) }
+  if row < board.row_sizes.size { fail Mistake.too_few_rows(row) }
   layout
 }
 

@@ -69,20 +69,8 @@ fn first_survivor(seed: u64, tries: Tries, threads: ThreadCount) -> Design? {
   // Each count gets all of the threads.
   claim before count.take_census(_, given) { given == threads }
 
-  var rng = random.new(seed)
-  for rejected in 0..tries {
-    invariant rejected == 0
-      or nth_attempt(seed, rejected - 1) is some(earlier) and identical(rng, earlier.rng)
-    invariant if rejected == 0 { identical(rng, random.new(seed)) }
-    invariant every index in 0..rejected { is_hopeless(seed, index) }
-
-    attempt = next_attempt(rng)
-    prove nth_attempt(seed, rejected) is some(this) and identical(this, attempt)
-    rng = attempt.rng
-    if if_it_survives(take attempt.candidate, rejected, threads) is some(design) { return design }
-  }
-
-  none
+  var walk = Walk.new(seed)
+  walk.next_survivor(tries, threads)
 }
 
 // Returns the kindest of the seed's first sets, or none if they all miss a date. A set that misses
@@ -100,24 +88,18 @@ fn kindest(seed: u64, set_count: SetCount, threads: ThreadCount) -> Design? {
   // Each count gets all of the threads.
   claim before count.take_census(_, given) { given == threads }
 
-  var rng = random.new(seed), best: Design? = none
-  for index in 0..set_count {
-    invariant index == 0
-      or nth_attempt(seed, index - 1) is some(earlier) and identical(rng, earlier.rng)
-    invariant if index == 0 { identical(rng, random.new(seed)) }
+  var walk = Walk.new(seed), best: Design? = none
+  while walk.next_survivor(set_count, threads) is some(design) {
+    invariant walk.seed == seed and walk.index <= set_count
     invariant if best is none {
-      every other in 0..index { is_hopeless(seed, other) }
+      every other in 0..walk.index { is_hopeless(seed, other) }
     }
 
     invariant if best is some(kept) {
-      is_kindest(seed, index, kept)
+      is_kindest(seed, walk.index, kept)
         and every date: Date { has_evidence(kept.puzzle, kept.census, date) }
     }
 
-    attempt = next_attempt(rng)
-    prove nth_attempt(seed, index) is some(this) and identical(this, attempt)
-    rng = attempt.rng
-    design = if_it_survives(take attempt.candidate, index, threads) else continue
     if best is some(rival) and design.kindness() <= rival.kindness() { continue }
     best = design
   }
@@ -132,6 +114,52 @@ fn Design.kindness(self) -> (Int, Int) {
   solutions = @census.tally
   (solutions.solutions_on(solutions.cruellest()), solutions.total())
 }
+
+// Goes through a seed's sets in order. `rng` is ready to make the one at `index`.
+type Walk { seed: u64, index: Size, rng: Rng }
+  claim is_ready_for(@seed, @index, @rng)
+
+fn Walk.new(seed: u64) -> Walk { Walk { seed, index: 0, rng: random.new(seed) } }
+
+// Returns the next set that misses no date, or none if the seed's first `limit` have no more.
+fn Walk.next_survivor(edit self, limit: Int, threads: ThreadCount) -> Design? {
+  proved require @index <= limit
+  claim @seed == old @seed
+  claim if result is some(design) {
+    old @index <= design.index < limit
+      and @index == design.index + 1
+      and nth_attempt(@seed, design.index) is some(kept)
+      and identical(design.puzzle, kept.candidate)
+      and every date: Date { has_evidence(design.puzzle, design.census, date) }
+  }
+
+  claim every index in (old @index)..(result?.index else limit) { is_hopeless(@seed, index) }
+
+  while @index < limit {
+    invariant old @index <= @index <= limit and is_ready_for(@seed, @index, @rng)
+    invariant every earlier in (old @index)..@index { is_hopeless(@seed, earlier) }
+
+    index = @index
+    attempt = next_attempt(@rng)
+    prove nth_attempt(@seed, index) is some(this) and identical(this, attempt)
+    @rng = attempt.rng
+    @index += 1
+    if if_it_survives(take attempt.candidate, index, threads) is some(design) { return design }
+  }
+
+  none
+}
+
+// A set to try, and the generator that makes the next.
+type Attempt { candidate: Puzzle, rng: Rng }
+
+fn next_attempt(take rng: Rng) -> Attempt {
+  candidate = Puzzle.new(invent.pieces(edit rng))
+  Attempt { candidate, rng }
+}
+
+// The claims make their sets with this. It's optional so that they needn't show that it returns.
+fn attempt_if_it_returns(rng: Rng) -> Attempt? { next_attempt(rng) }
 
 // Counts a set's solutions, or returns none if it misses a date.
 fn if_it_survives(take candidate: Puzzle, index: Size, threads: ThreadCount) -> Design? {
@@ -150,17 +178,6 @@ fn if_it_survives(take candidate: Puzzle, index: Size, threads: ThreadCount) -> 
     none
   }
 }
-
-// A set to try, and the generator that makes the next.
-type Attempt { candidate: Puzzle, rng: Rng }
-
-fn next_attempt(take rng: Rng) -> Attempt {
-  candidate = Puzzle.new(invent.pieces(edit rng))
-  Attempt { candidate, rng }
-}
-
-// The claims make their sets with this. It's optional so that they needn't show that it returns.
-fn attempt_if_it_returns(rng: Rng) -> Attempt? { next_attempt(rng) }
 
 fn misses_an_awkward_date(candidate: Puzzle) -> Bool {
   claim if result { misses_a_date(candidate) }

@@ -24,6 +24,12 @@ spec fn nth_attempt(seed: u64, index: Int) -> Attempt? {
   attempt_if_it_returns(before.rng)
 }
 
+// The generator has made just the seed's sets before this one.
+spec fn is_ready_for(seed: u64, index: Int, rng: Rng) -> Bool {
+  if index == 0 { return identical(rng, random.new(seed)) }
+  nth_attempt(seed, index - 1) is some(earlier) and identical(rng, earlier.rng)
+}
+
 spec fn is_hopeless(seed: u64, index: Int) -> Bool {
   nth_attempt(seed, index) is some(attempt) and misses_a_date(attempt.candidate)
 }

@@ -172,11 +172,8 @@ fn if_it_survives(take candidate: Puzzle, index: Size, threads: ThreadCount) -> 
 
   if misses_an_awkward_date(candidate) { return none }
   census = count.take_census(candidate, threads)
-  if shows_every_date(candidate, census) {
-    Design { puzzle: candidate, census, index }
-  } else {
-    none
-  }
+  check_examples(candidate, census)
+  if shows_every_date(census) { Design { puzzle: candidate, census, index } } else { none }
 }
 
 fn misses_an_awkward_date(candidate: Puzzle) -> Bool {
@@ -192,14 +189,25 @@ fn if_missed(candidate: Puzzle, date: Date) -> Date? {
   if candidate.can_expose(date) { none } else { date }
 }
 
-fn shows_every_date(candidate: Puzzle, census: Census) -> Bool {
-  claim result == every date: Date { has_evidence(candidate, census, date) }
-  claim if is_count_of(census, candidate) { result == not misses_a_date(candidate) }
-
-  for date in calendar.dates() {
-    example = census.example(date) else return false
-    candidate.check(date, example.layout(candidate.pieces.size))
+// Panics if the solution that the count kept for any date breaks the rules.
+fn check_examples(candidate: Puzzle, census: Census) {
+  claim every date: Date {
+    census.example(date) is none or has_evidence(candidate, census, date)
   }
 
-  true
+  dates = calendar.dates()
+  for done, date in dates {
+    invariant every earlier in dates[..done] {
+      census.example(earlier) is none or has_evidence(candidate, census, earlier)
+    }
+
+    example = census.example(date) else continue
+    candidate.check(date, example.layout(candidate.pieces.size))
+  }
+}
+
+fn shows_every_date(census: Census) -> Bool {
+  claim result == every date: Date { census.tally.solutions_on(date) > 0 }
+
+  calendar.dates().all(date => census.tally.solutions_on(date) > 0)
 }

@@ -7,7 +7,9 @@ fn dates_missed_by(pieces: [Shape]) -> Int {
 }
 
 fn exposes_every_date(candidate: Puzzle) -> Bool {
-  shows_every_date(candidate, count.take_census(candidate, 2))
+  census = count.take_census(candidate, 2)
+  check_examples(candidate, census)
+  shows_every_date(census)
 }
 
 test "the classic pieces pass, and pieces that expose only some dates don't" {

@@ -2,10 +2,12 @@
 import parallel
 import ./advice
 import ./calendar { Date }
+import ./design { Design, Goal }
 import ./hint { Hint }
 import ./painting { Layout }
 import ./picture
 import ./puzzle { Puzzle }
+import ./report
 
 // The dates that are asked about.
 pub type Dates = all | only(Date)
@@ -28,7 +30,22 @@ pub Dates is FromText {
 }
 
 // `placed` is what's on the board now, or none if that wasn't given.
-pub fn of(problem: Puzzle, dates: Dates, placed: Layout?, more: Hint) -> Text {
+pub fn of(
+  seed: u64,
+  goal: Goal,
+  chosen: Design,
+  dates: Dates,
+  placed: Layout?,
+  more: Hint,
+) -> Text {
+  // It names its puzzle in the report's words, and the rest is the help that was asked for.
+  spec line = report.first_line(seed, goal, chosen.index)
+  claim result == "{line}\n{help_for(chosen.puzzle, dates, placed, more)}"
+
+  "{report.first_line(seed, goal, chosen.index)}\n{help_for(chosen.puzzle, dates, placed, more)}"
+}
+
+fn help_for(problem: Puzzle, dates: Dates, placed: Layout?, more: Hint) -> Text {
   // One date's answer is for that date, with the same board and hint.
   claim if dates is :only(date) { result == for_date(problem, date, placed, more) }
 

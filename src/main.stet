@@ -76,14 +76,14 @@ fn main() -> u8 {
     any cli.read<Options>(_, _, _, _, _) returned asked { asked.date is none }
   }
 
-  // An answer is for the survivor's puzzle, and the date, the hint and the board that were given.
-  claim before answer.of(problem, _, _, _) {
-    any design.choose(_, _, _) returned found {
-      found is some(survivor) and identical(survivor.puzzle, problem)
+  // An answer is for the survivor, and the date, the hint and the board that were given.
+  claim before answer.of(seed, goal, answered, _, _, _) {
+    any design.choose(tried, sought, _) returned found {
+      tried == seed and sought == goal and found is some(survivor) and identical(survivor, answered)
     }
   }
 
-  claim before answer.of(_, dates, on_board, more) {
+  claim before answer.of(_, _, _, dates, on_board, more) {
     any cli.read<Options>(_, _, _, _, _) returned asked {
       asked.date == dates
         and more == (asked.hint else 8)
@@ -91,23 +91,18 @@ fn main() -> u8 {
     }
   }
 
-  claim before answer.of(_, _, on_board, _) {
+  claim before answer.of(_, _, _, _, on_board, _) {
     on_board is none or any placed.parse(_) returned layout { on_board == layout }
   }
 
-  // It prints nothing but a report, or a report's first line and then an answer.
+  // It prints nothing but a report or an answer, and that begins by naming the survivor.
   claim before Console.print(printed) {
-    (any report.of(_, _, _) returned text { printed == text.trim_end() })
-      or any report.first_line(_, _, _) returned line {
-        any answer.of(_, _, _, _) returned help { printed == "{line}\n{help}".trim_end() }
+    ((any report.of(_, _, _) returned text { printed == text.trim_end() })
+        or any answer.of(_, _, _, _, _, _) returned text { printed == text.trim_end() })
+      and any design.choose(seed, goal, _) returned found {
+        found is some(survivor)
+          and printed.starts_with(report.first_line(seed, goal, survivor.index))
       }
-  }
-
-  // Whatever it prints begins by naming the survivor, in the words of its report.
-  claim before Console.print(printed) {
-    any design.choose(seed, goal, _) returned found {
-      found is some(survivor) and printed.starts_with(report.first_line(seed, goal, survivor.index))
-    }
   }
 
   // With a survivor it always prints, unless the board is wrong. A failure prints nothing.
@@ -139,8 +134,7 @@ fn main() -> u8 {
   }
 
   text = if options.date is some(dates) {
-    help = answer.of(chosen.puzzle, dates, on_board, options.hint else max_pieces)
-    "{report.first_line(seed, goal, chosen.index)}\n{help}"
+    answer.of(seed, goal, chosen, dates, on_board, options.hint else max_pieces)
   } else {
     report.of(seed, goal, chosen)
   }

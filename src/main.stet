@@ -25,8 +25,7 @@ data Options {
   placed: cli.File?,  // the board as it is now: seven rows of a to h, or . for a bare square
   hint: Hint?,  // draw only this many more pieces of the solution
 }
-  where kindest is none or tries is none, "--kindest can't be used with --tries",
-    date is none or seed is not none, "--date needs --seed",
+  where date is none or seed is not none, "--date needs --seed",
     hint is none or date is not none, "--hint needs --date",
     placed is none or date is not none, "--placed needs --date",
     placed is none or date != :all, "--placed can't be used with --date all"
@@ -34,15 +33,15 @@ data Options {
 Options is cli.Cli { date as "--date MM-DD", placed as "--placed FILE" }
 
 fn Options.goal(self) -> Goal {
+  require @kindest is none or @tries is none
+
   if @kindest is some(set_count) { :kindest_of(set_count) } else { :first_of(@tries else 1000) }
 }
 
 fn main() -> u8 {
   // It looks for a set with the seed, and the tries or the --kindest, that were asked for.
   claim cli.read<Options> called
-  claim after cli.read<Options>(_, _, _, _, _) returned _ {
-    design.choose called or is_board_wrong()
-  }
+  claim after read_options() returned _ { design.choose called or is_board_wrong() }
 
   claim before design.choose(seed, goal, _) {
     any cli.read<Options>(_, _, _, _, _) returned asked {
@@ -115,7 +114,7 @@ fn main() -> u8 {
   claim not is_board_wrong()
     or any cli.read<Options>(_, _, _, _, _) returned asked { asked.placed is not none }
 
-  options = cli.read<Options>("calendar-puzzle") catch e { return refuse_options(e) }
+  options = read_options() catch e { return cli.report(e) }
   var on_board: Layout? = none
   if options.placed is some(file) {
     contents = io.read(file.path(), placed.max_file_bytes) catch e { return refuse_board("{e}") }
@@ -143,14 +142,26 @@ fn main() -> u8 {
   0
 }
 
-// cli stops at a bad value before it looks for a clash, but --kindest with --tries has to be
-// refused as such whatever their values.
-fn refuse_options(mistake: cli.Error) -> u8 {
-  if is_given("--kindest") and is_given("--tries") {
-    return cli.report(cli.invalid("calendar-puzzle", "--kindest can't be used with --tries"))
+// --help comes first, then a clash, and then any other mistake.
+fn read_options() -> Options {
+  // Options that cli accepts are refused only for a clash.
+  claim succeeds == (cli.read<Options> returned _ and refuse_a_clash never failed)
+
+  options = cli.read<Options>("calendar-puzzle") catch mistake {
+    refuse_a_clash()
+    fail mistake
   }
 
-  cli.report(mistake)
+  refuse_a_clash()
+  options
+}
+
+// This can't be in Options' `where`, since cli stops at a bad value before it looks there, and the
+// clash has to be named whatever the values are.
+fn refuse_a_clash() {
+  if is_given("--kindest") and is_given("--tries") {
+    fail cli.invalid("calendar-puzzle", "--kindest can't be used with --tries")
+  }
 }
 
 fn is_given(option: Str) -> Bool { Env.args().any(word => word.cut('=').0 == option) }

@@ -8,7 +8,7 @@ import system
 import ./answer
 import ./columns { max_pieces }
 import ./count
-import ./design { Goal }
+import ./design { Design, Goal }
 import ./hint { Hint }
 import ./painting { Layout }
 import ./placed
@@ -33,84 +33,25 @@ data Options {
 Options is cli.Cli { date as "--date MM-DD", placed as "--placed FILE" }
 
 fn Options.goal(self) -> Goal {
-  require @kindest is none or @tries is none
+  require @kindest is none or @tries is none  // read_options has seen to that.
 
   if @kindest is some(set_count) { :kindest_of(set_count) } else { :first_of(@tries else 1000) }
 }
 
 fn main() -> u8 {
-  // It looks for a set with the seed, and the tries or the --kindest, that were asked for.
+  // With good options it prints once, unless it gives up or the board is wrong.
   claim cli.read<Options> called
   claim after read_options() returned _ { design.choose called or is_board_wrong() }
-
-  claim before design.choose(seed, goal, _) {
-    any cli.read<Options>(_, _, _, _, _) returned asked {
-      (asked.seed is none or asked.seed == seed) and match goal {
-        :first_of(tries) => asked.kindest is none and tries == (asked.tries else 1000)
-        :kindest_of(set_count) => asked.kindest == set_count and asked.tries is none
-      }
-    }
-  }
-
-  // It counts on as many threads as were asked for.
-  claim before design.choose(_, _, threads) {
-    any cli.read<Options>(_, _, _, _, _) returned asked {
-      asked.threads is none or asked.threads == threads
-    }
-  }
-
-  // It reads at most one file, and gives up on one of more than 4,096 bytes.
-  claim never uses files except [io.read]
-  claim io.read.calls.size <= 1
-  claim before io.read(_, max_bytes) { max_bytes == 4096 }
-
-  // A report is the survivor's, under the seed and the goal that gave it, and only with no date.
-  claim before report.of(seed, goal, reported) {
-    any design.choose(tried, sought, _) returned found {
-      tried == seed and sought == goal and found is some(survivor) and identical(survivor, reported)
-    }
-  }
-
-  claim before report.of(_, _, _) {
-    any cli.read<Options>(_, _, _, _, _) returned asked { asked.date is none }
-  }
-
-  // An answer is for the survivor, and the date, the hint and the board that were given.
-  claim before answer.of(seed, goal, answered, _, _, _) {
-    any design.choose(tried, sought, _) returned found {
-      tried == seed and sought == goal and found is some(survivor) and identical(survivor, answered)
-    }
-  }
-
-  claim before answer.of(_, _, _, dates, on_board, more) {
-    any cli.read<Options>(_, _, _, _, _) returned asked {
-      asked.date == dates
-        and more == (asked.hint else 8)
-        and (asked.placed is none) == (on_board is none)
-    }
-  }
-
-  claim before answer.of(_, _, _, _, on_board, _) {
-    on_board is none or any placed.parse(_) returned layout { on_board == layout }
-  }
-
-  // It prints nothing but a report or an answer, and that begins by naming the survivor.
-  claim before Console.print(printed) {
-    ((any report.of(_, _, _) returned text { printed == text.trim_end() })
-        or any answer.of(_, _, _, _, _, _) returned text { printed == text.trim_end() })
-      and any design.choose(seed, goal, _) returned found {
-        found is some(survivor)
-          and printed.starts_with(report.first_line(seed, goal, survivor.index))
-      }
-  }
-
-  // With a survivor it always prints, unless the board is wrong. A failure prints nothing.
   claim if design.choose returned some(_) and not is_board_wrong() {
     result == 0 and Console.print.calls.size == 1
   }
 
+  // A failure prints nothing.
   claim if design.choose returned none { result == 1 and Console.print never called }
   claim if is_board_wrong() { result == 2 and Console.print never called }
+
+  // It reads at most one file, and only a board that was given can be wrong.
+  claim io.read.calls.size <= 1
   claim not is_board_wrong()
     or any cli.read<Options>(_, _, _, _, _) returned asked { asked.placed is not none }
 
@@ -177,6 +118,59 @@ fn admit_failure(seed: u64, goal: Goal) -> u8 {
 
 fn refuse_board(reason: Str) -> u8 {
   io.report(2, "calendar-puzzle: --placed: {system.unquoted_line(reason)}")
+}
+
+// The rules for the whole program, in the order of the calls that they're about.
+
+// It gives up on a file of more than 4,096 bytes, and has no other way to reach one.
+claim before io.read(_, max_bytes) { max_bytes == 4096 }
+claim never uses files except [io.read]
+
+// It looks for a set with the seed, the tries or the --kindest, and the threads that were given.
+claim before design.choose(seed, goal, threads) {
+  any cli.read<Options>(_, _, _, _, _) returned asked {
+    (asked.seed is none or asked.seed == seed)
+      and (asked.threads is none or asked.threads == threads)
+      and match goal {
+        :first_of(tries) => asked.kindest is none and tries == (asked.tries else 1000)
+        :kindest_of(set_count) => asked.kindest == set_count and asked.tries is none
+      }
+  }
+}
+
+// A report is for the chosen set, and only with no date.
+claim before report.of(seed, goal, reported) {
+  was_chosen(seed, goal, reported)
+    and any cli.read<Options>(_, _, _, _, _) returned asked { asked.date is none }
+}
+
+// An answer is for the chosen set, and the date, the board and the hint that were given.
+claim before answer.of(seed, goal, answered, dates, on_board, more) {
+  was_chosen(seed, goal, answered)
+    and (on_board is none or any placed.parse(_) returned layout { on_board == layout })
+    and any cli.read<Options>(_, _, _, _, _) returned asked {
+      asked.date == dates
+        and more == (asked.hint else 8)
+        and (asked.placed is none) == (on_board is none)
+    }
+}
+
+// It prints nothing but a report or an answer, and that begins by naming the chosen set.
+claim before Console.print(printed) {
+  is_report_or_answer(printed) and any design.choose(seed, goal, _) returned found {
+    found is some(chosen) and printed.starts_with(report.first_line(seed, goal, chosen.index))
+  }
+}
+
+spec fn was_chosen(seed: u64, goal: Goal, set: Design) -> Bool {
+  any design.choose(tried, sought, _) returned found {
+    tried == seed and sought == goal and found is some(chosen) and identical(chosen, set)
+  }
+}
+
+spec fn is_report_or_answer(printed: Str) -> Bool {
+  (any report.of(_, _, _) returned text { printed == text.trim_end() })
+    or any answer.of(_, _, _, _, _, _) returned text { printed == text.trim_end() }
 }
 
 spec fn is_board_wrong() -> Bool {

@@ -22,22 +22,18 @@
     answer, within the file's limit of 4,096 bytes.
 
 ## Other rules
-- Pieces may be turned and flipped, so both faces of the wood get used.
 - Two solutions differ if some piece covers other squares. Turning a symmetric piece over in its
   place isn't a new solution.
-- There are 366 dates. The board can also show six days that never come, such as February 30. A set
-  needn't expose those, no total includes them, and `--date` refuses them.
-- The search counts as dancing links, though it isn't Knuth's algorithm as he wrote it.
+- The board can show six days that never come, such as February 30. A set needn't expose those, no
+  total includes them, and `--date` refuses them.
 - A piece has four, five or six squares, joined by their sides. No two in a set are alike, even when
   turned or flipped.
-- `--tries` only says when to give up. A seed's puzzle is the same for any number that reaches it.
 - `--kindest` with `--tries` is refused under `--kindest`'s name, even if a value is wrong too.
 - Which solution is drawn depends only on the puzzle, the date and the staying pieces. For the
   cruellest day with no staying piece, it's the report's.
-- In a `--placed` file, a capital letter is a wrong mark. A line with only spaces, tabs and carriage
-  returns is blank, and counts when a mistake's line is numbered.
-- A leading byte-order mark isn't part of line 1, so it never brings on `may be invisible`.
-- The file's rows are checked from the top, so a wrong row is named even if there aren't seven.
+- A `--placed` file's rows are checked from the top, so a wrong row is named even if there aren't
+  seven. Blank lines, which may have spaces, tabs and carriage returns, count in its line's number.
+  A leading byte-order mark isn't part of line 1, so it never brings on `may be invisible`.
 - A file that can't be read, is too large or has wrong rows exits with 2 even if `--tries` or
   `--kindest` would run out of sets. A letter can only be checked once there's a puzzle, so there
   running out comes first.
